@@ -1,0 +1,39 @@
+// What it means for a saying to follow the wires. The claims of the other modules rest on this.
+import ./drums { Drum, Face, Lever }
+import ./wiring { Wire, Wiring }
+
+// One winding of the spring turns this many phrases, which is what ends a loop.
+pub const spring = 12
+
+// A saying starts at a lever, or wherever the tinkerer holds the test lead.
+pub type Source = lever(Lever) | test_lead(Drum)
+
+// `end` is where the last wire leads. If that's a drum, the saying broke off before reaching it.
+pub data Saying { source: Source, route: List<Face>, end: Wire }
+
+pub fn first_wire(wiring: Wiring, source: Source) -> Wire {
+  claim if source is :lever(lever) { result == wiring.wire(:lever(lever)) }
+
+  match source {
+    :lever(lever) => wiring.wire(:lever(lever))
+    :test_lead(drum) => :drum(drum)
+  }
+}
+
+// Each face is on the drum that the wire before it leads to.
+pub spec fn is_route(wiring: Wiring, first: Wire, route: [Face]) -> Bool {
+  every at in 0..route.size {
+    wire_after(wiring, first, route[..at]) == :drum(route[at].drum)
+  }
+}
+
+pub spec fn wire_after(wiring: Wiring, first: Wire, route: [Face]) -> Wire {
+  if route.last() is some(face) { wiring.wire(:face(face)) } else { first }
+}
+
+pub spec fn follows_wiring(wiring: Wiring, saying: Saying) -> Bool {
+  first = first_wire(wiring, saying.source)
+  is_route(wiring, first, saying.route)
+    and saying.end == wire_after(wiring, first, saying.route)
+    and saying.route.size <= spring
+}

@@ -1,0 +1,45 @@
+// How the machine talks. It can choose the face that a drum turns to, but only the wires choose
+// the next drum, so what it means and what it says can be far apart.
+import random
+import ./drums { Drum, Face }
+import ./routes { Saying, Source, first_wire, follows_wiring, is_route, spring, wire_after }
+import ./wiring { Wiring }
+
+// `thought` is the faces that the machine means to show, and `heard` those that the tinkerer knows.
+pub fn speak(
+  wiring: Wiring,
+  source: Source,
+  take thought: List<Face>,
+  heard: Set<Face>,
+  edit rng: random.Rng,
+) -> Saying {
+  claim result.source == source and follows_wiring(wiring, result)
+
+  // It goes on to the bell or a loose wire, unless the spring runs down first.
+  claim if result.end is :drum(_) { result.route.size == spring }
+  claim terminates
+
+  first = first_wire(wiring, source)
+  var route = List<Face>(), wire = first
+  while route.size < spring and wire is :drum(drum) {
+    invariant is_route(wiring, first, route) and wire == wire_after(wiring, first, route)
+
+    face = turn(drum, edit thought, heard, edit rng)
+    route.push(face)
+    wire = wiring.wire(:face(face))
+  }
+
+  Saying { source, route, end: wire }
+}
+
+// Turns the drum to the next face that the thought has on it. Failing that, the drum spins, and
+// favors a face that the tinkerer hasn't heard, so that listening is never a long wait for luck.
+fn turn(drum: Drum, edit thought: List<Face>, heard: Set<Face>, edit rng: random.Rng) -> Face {
+  claim result.drum == drum
+
+  if thought.find_where(face => face.drum == drum) is some(at) { return thought.remove(at) }
+  faces = drum.faces()
+  unheard = faces.filter(face => not heard.has(face))
+  choices = if unheard.is_empty() { faces } else { unheard }
+  choices[Int(rng.next() % u64(choices.size))]
+}
