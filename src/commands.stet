@@ -1,12 +1,26 @@
 // Reads what the tinkerer types.
-import ./drums { Drum, Lever, words_of }
+import ./drums { Drum, Face, Lever, words_of }
 import ./routes { Source }
+import ./wiring { Lug, Wire }
 
-pub type Command = listen(Source) | help | quit
+pub type Command =
+  | listen(Source)
+  | drums
+  | probe_drum(Drum)
+  | probe_lug(Lug)
+  | solder(Lug, Wire)
+  | undo
+  | help
+  | quit
 
 pub table Mistake | advice: Str {
   unknown_command | "That isn't something you can do here. Type help for the list."
   bad_listen      | "Listen to a lever (crank, gauge or bow) or to a drum (A to J), as in: listen D"
+  bad_probe       | "Probe a drum (A to J), a phrase or a lever, as in: probe B"
+  bad_solder      | "Solder from a phrase or a lever to a drum or the bell, as in: solder A1 B"
+  bad_cut         | "Cut the wire of one phrase or lever, as in: cut A1"
+  no_such_lug     | "A wire starts at a lever, or at a phrase such as A1. Type drums to list them."
+  no_such_end     | "A wire ends at the bell, or at a whole drum (A to J), as in: solder A1 B"
 }
 
 pub fn parse(line: Str) -> Command {
@@ -16,11 +30,32 @@ pub fn parse(line: Str) -> Command {
     ("listen" | "l", []) => :listen(:lever(:crank))
     ("listen" | "l", [name]) => :listen(source_named(name) else fail Mistake.bad_listen)
     ("listen" | "l", _) => fail Mistake.bad_listen
+    ("drums" | "d", []) => :drums
+    ("probe" | "p", [name]) if drum_named(name) is some(drum) => :probe_drum(drum)
+    ("probe" | "p", [name]) if lug_named(name) is some(lug) => :probe_lug(lug)
+    ("probe" | "p", _) => fail Mistake.bad_probe
+    ("solder" | "s", [from, to] | [from, "to", to]) => solder(from, to)
+    ("solder" | "s", _) => fail Mistake.bad_solder
+    ("cut", [name]) => :solder(lug_named(name) else fail Mistake.no_such_lug, :loose)
+    ("cut", _) => fail Mistake.bad_cut
+    ("undo" | "u", []) => :undo
     ("help" | "?", _) => :help
     ("quit" | "exit", []) => :quit
     (name, []) if Lever.from_name(name) is some(lever) => :listen(:lever(lever))
     else => fail Mistake.unknown_command
   }
+}
+
+fn solder(from: Str, to: Str) -> Command {
+  lug = lug_named(from) else fail Mistake.no_such_lug
+  if to == "bell" { return :solder(lug, :bell) }
+  drum = drum_named(to) else fail Mistake.no_such_end
+  :solder(lug, :drum(drum))
+}
+
+fn lug_named(name: Str) -> Lug? {
+  if Lever.from_name(name) is some(lever) { return :lever(lever) }
+  :face(try Face.from_name(name))
 }
 
 fn drum_named(name: Str) -> Drum? {
@@ -38,3 +73,13 @@ expect parse("l j") == :listen(:test_lead(:jug))
 expect parse("gauge") == :listen(:lever(:gauge))
 expect parse("listen k") fails Mistake.bad_listen
 expect parse("kick") fails Mistake.unknown_command
+expect parse("probe b") == :probe_drum(:boot)
+expect parse("probe I10") == :probe_lug(:face(:i10))
+expect parse("probe bell") fails Mistake.bad_probe
+expect parse("solder B1 C") == :solder(:face(:b1), :drum(:crown))
+expect parse("solder crank to bell") == :solder(:lever(:crank), :bell)
+expect parse("s e5 b") == :solder(:face(:e5), :drum(:boot))
+expect parse("cut a1") == :solder(:face(:a1), :loose)
+expect parse("solder b1") fails Mistake.bad_solder
+expect parse("solder b6 c") fails Mistake.no_such_lug
+expect parse("solder b1 c1") fails Mistake.no_such_end

@@ -38,3 +38,11 @@ test "a mistake gets advice, and nothing after quit is read" with scenarios {
 test "any bytes at all end in a farewell" (input: List<u8>) with scenarios {
   with_tool(() => { expect sitting(input).contains("dust sheet") })
 }
+
+test "a probe shows the wires, and only the words that have been heard" with scenarios {
+  with_tool(() => {
+    expect sitting("probe b1\n").contains("  B1   ... .... ....             -> loose\n")
+    expect sitting("solder b1 c\nlisten b\nlisten b\nlisten b\nlisten b\nlisten b\nprobe b\n")
+      .contains("B, the Boot\n  B1   YOU WILL MEET             -> C, the Crown\n")
+  })
+}

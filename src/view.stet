@@ -1,8 +1,9 @@
 // Puts events into words. The machine's own speech is on the lines that start with a bar.
 import unicode/wrapping
+import ./drums { Drum, Face }
 import ./game { Event, Game }
 import ./routes { Saying }
-import ./wiring { Wire }
+import ./wiring { Lug, Wire }
 
 const width = 76
 
@@ -18,21 +19,84 @@ const help = """
   listen          turn the crank for a fortune
   listen gauge    ask how she is (listen bow asks for her thanks)
   listen D        start her from drum D, to learn the phrases on it
+  drums           list the phrases that you've heard on each drum
+  probe B         see where drum B's wires lead (or probe B1, probe crank)
+  solder A1 B     run phrase A1's wire to drum B (or solder A1 bell)
+  cut A1          leave that wire loose
+  undo            take back your last solder or cut
   quit            put down the iron
   """
 
 // The lines for the latest turn, with a blank line after each event.
 pub fn turn_lines(game: Game) -> List<Text> {
-  game.events.flat_map(event => event_lines(event) + [""])
+  game.events.flat_map(event => event_lines(game, event) + [""])
 }
 
-fn event_lines(event: Event) -> List<Text> {
+fn event_lines(game: Game, event: Event) -> List<Text> {
   match event {
     :welcome => prose(welcome)
     :help => help.lines().map(line => "  {line}")
     :said(saying) => speech(saying)
+    :drums => Drum.all.flat_map(drum => drum_summary(game, drum))
+    :probed_drum(drum) =>
+      [drum_name(drum)] + drum.faces().map(face => probe_line(game, :face(face)))
+    :probed_lug(lug) => [probe_line(game, lug)]
+    :rewired(lug, was) => prose(
+      "A curl of smoke. The wire from {lug_name(lug)} now {course(game.wiring.wire(lug))}. (Before: {wire_end(was)}.)"
+    )
+    :left_alone(lug) =>
+      prose("The wire from {lug_name(lug)} already {course(game.wiring.wire(lug))}.")
+    :nothing_to_undo => prose("There's no work of yours to take back.")
     :farewell => prose("You put down the iron and draw the dust sheet over her.")
   }
+}
+
+fn drum_name(drum: Drum) -> Text { "{drum.letter()}, the {drum.title}" }
+
+fn lug_name(lug: Lug) -> Text {
+  match lug {
+    :lever(lever) => "the {lever.name}"
+    :face(face) => face.label()
+  }
+}
+
+fn wire_end(wire: Wire) -> Text {
+  match wire {
+    :drum(drum) => drum_name(drum)
+    :bell => "the bell"
+    :loose => "loose"
+  }
+}
+
+fn course(wire: Wire) -> Text {
+  if wire is :loose { "hangs loose" } else { "runs to {wire_end(wire)}" }
+}
+
+// A phrase that hasn't been heard shows only the length of each word.
+fn lettering(game: Game, face: Face) -> Text {
+  if game.heard.has(face) { return face.text }
+  face.words().map(word => ".".repeat(word.size)).join(" ")
+}
+
+fn probe_line(game: Game, lug: Lug) -> Text {
+  name = match lug {
+    :lever(_) => lug_name(lug)
+    :face(face) => face.label().pad_end(5) + lettering(game, face)
+  }
+
+  "  {name.pad_end(30)} -> {wire_end(game.wiring.wire(lug))}"
+}
+
+fn drum_summary(game: Game, drum: Drum) -> List<Text> {
+  margin = 16
+  var lines: List<Text> = [drum_name(drum).pad_end(margin)]
+  for face in drum.faces() {
+    entry = "{face.label()} {lettering(game, face)}"
+    if lines[lines.size - 1].size + entry.size > width { lines.push(" ".repeat(margin)) }
+    lines[lines.size - 1].add("{entry}   ")
+  }
+
+  lines.map(line => copy line.trim_end())
 }
 
 fn prose(text: Str) -> List<Text> {
