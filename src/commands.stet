@@ -10,6 +10,7 @@ pub type Command =
   | probe_lug(Lug)
   | solder(Lug, Wire)
   | undo
+  | cards
   | help
   | quit
 
@@ -39,6 +40,7 @@ pub fn parse(line: Str) -> Command {
     ("cut", [name]) => :solder(lug_named(name) else fail Mistake.no_such_lug, :loose)
     ("cut", _) => fail Mistake.bad_cut
     ("undo" | "u", []) => :undo
+    ("cards" | "card" | "c", []) => :cards
     ("help" | "?", _) => :help
     ("quit" | "exit", []) => :quit
     (name, []) if Lever.from_name(name) is some(lever) => :listen(:lever(lever))

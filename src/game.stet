@@ -1,7 +1,9 @@
 // One sitting at the workbench. It turns each command into events, which the view puts into words.
 import random
 import ./commands { Command }
+import ./customers { Customer }
 import ./drums { Drum, Face }
+import ./reading { Reading, is_true_reading, read_card }
 import ./routes { Saying, Source, follows_wiring }
 import ./voice
 import ./wiring { Lug, Wire, Wiring, as_found }
@@ -16,13 +18,21 @@ pub type Event =
   | rewired(Lug, was: Wire)
   | left_alone(Lug)
   | nothing_to_undo
+  | arrived(Customer)
+  | read(Customer, Reading)
+  | spoiled(Customer)
+  | satisfied(Customer)
+  | all_restored
   | farewell
+
+type CustomerCount = Int where 0 <= it <= Customer.all.size
 
 // `events` is what happened in the latest turn, and `heard` is the faces whose words are known.
 pub type Game {
   pub readonly wiring: Wiring,
   pub readonly heard: Set<Face> = Set(),
   pub readonly events: List<Event> = [],
+  served: CustomerCount = 0,
   earlier_wires: List<(Lug, Wire)> = [],  // Each change, with where the wire led before it.
   rng: random.Rng,
 }
@@ -31,14 +41,27 @@ pub type Game {
 spec fn is_truthful(event: Event, wiring: Wiring) -> Bool {
   match event {
     :said(saying) => follows_wiring(wiring, saying)
+    :read(customer, reading) => is_true_reading(reading, wiring, customer.words())
+    :spoiled(customer) => not is_restored(wiring, customer)
+    :satisfied(customer) => is_restored(wiring, customer)
+    :all_restored => Customer.all.all(customer => is_restored(wiring, customer))
     :welcome | :help | :drums | :probed_drum(_) | :probed_lug(_) => true
-    :rewired(_, _) | :left_alone(_) | :nothing_to_undo | :farewell => true
+    :rewired(_, _) | :left_alone(_) | :nothing_to_undo | :arrived(_) | :farewell => true
   }
 }
 
-pub fn Game.new(seed: Int) -> Game {
-  Game { wiring: as_found(), events: [:welcome], rng: random.new(seed) }
+fn is_restored(wiring: Wiring, customer: Customer) -> Bool {
+  read_card(wiring, customer.words()).is_restored
 }
+
+pub fn Game.new(seed: Int) -> Game {
+  var game = Game { wiring: as_found(), events: [:welcome], rng: random.new(seed) }
+  game.admit(Customer.all[0])
+  game
+}
+
+// Those whose cards are pinned up, and the one at the counter.
+fn Game.customers(self) -> List<Customer> { Customer.all.first_items(@served + 1) }
 
 spec fn wire_after_command(game: Game, command: Command, lug: Lug) -> Wire {
   match command {
@@ -71,14 +94,52 @@ pub fn Game.play(edit self, command: Command) {
       some((lug, wire)) => @rewire(lug, wire)
       none => @events.push(:nothing_to_undo)
     }
+    :cards => for customer in @customers() { @read_out(customer) }
     :help => @events.push(:help)
     :quit => @events.push(:farewell)
   }
 }
 
 fn Game.rewire(edit self, lug: Lug, wire: Wire) {
+  earlier = @wiring
   @events = [:rewired(lug, was: @wiring.wire(lug))]
   @wiring.connect(lug, wire)
+  for customer in @customers() {
+    @report_change(customer, read_card(earlier, customer.words()))
+  }
+
+  @serve_customers()
+}
+
+fn Game.report_change(edit self, customer: Customer, earlier: Reading) {
+  reading = read_card(@wiring, customer.words())
+  if reading == earlier or (reading.is_restored and earlier.is_restored) { return }
+  if earlier.is_restored { @events.push(:spoiled(customer)) }
+  @read_out(customer)
+}
+
+// A customer leaves only once every card in the shop is restored, so that a repair which spoils
+// an older card has to be put right. The next card may be restored already.
+fn Game.serve_customers(edit self) {
+  while Customer.all.get(@served) is some(customer) {
+    decreases Customer.all.size - @served
+
+    if not @customers().all(present => is_restored(@wiring, present)) { return }
+    @events.push(:satisfied(customer))
+    @served += 1
+    if Customer.all.get(@served) is some(next) { @admit(next) } else { @events.push(:all_restored) }
+  }
+}
+
+fn Game.admit(edit self, customer: Customer) {
+  @events.push(:arrived(customer))
+  @read_out(customer)
+}
+
+fn Game.read_out(edit self, customer: Customer) {
+  reading = read_card(@wiring, customer.words())
+  @heard.extend(reading.saying.route)
+  @events.push(:read(customer, reading))
 }
 
 fn Game.say(edit self, source: Source, take thought: List<Face>) {

@@ -1,4 +1,22 @@
 import ./commands { parse }
+import ./wiring { all_lugs, makers_wire }
+
+// The repairs that each card needs, in order.
+const repairs: List<Text> = [
+  "s b1 c",
+  "s a4 c; s e5 bell",
+  "s a2 b; s d1 d; s e3 f",
+  "s d5 i; s i8 f; s f4 b",
+  "s c4 i",
+  "s b4 j; s j1 f",
+  "s j2 h; s h4 bell",
+]
+
+fn game_after(cards: Int) -> Game {
+  var game = Game.new(1)
+  for repair in repairs[..cards] { game.enter(repair) }
+  game
+}
 
 fn Game.enter(edit self, lines: Str) {
   for line in lines.split(';') { @play(parse(line)) }
@@ -21,4 +39,46 @@ test "enough undos put every wire back" (commands: List<Command>) {
   for command in commands { game.play(command) }
   for _ in commands { game.play(:undo) }
   expect game.wiring == as_found()
+}
+
+test "each card arrives unrestored, and its repairs bring the next customer" {
+  customer = each(Customer.all)
+  var game = game_after(Int(customer))
+  expect game.served == Int(customer) and game.events.has(:arrived(customer))
+  expect not is_restored(game.wiring, customer)
+  game.enter(repairs[Int(customer)])
+  expect game.events.has(:satisfied(customer))
+  expect game.events.has(:all_restored) == (customer == :ada)
+}
+
+test "a repair that spoils an older card keeps the customer waiting" {
+  var game = game_after(4)
+  game.enter("solder e5 f")  // This is the wrong GOAT.
+  expect is_restored(game.wiring, :thrupp) and game.events.has(:spoiled(:pask))
+  expect game.served == 4
+  game.enter("solder c4 i; solder e5 bell")
+  expect game.served == 5
+}
+
+test "a card that is restored before it arrives is served at once" {
+  var game = Game.new(1)
+  game.enter("{repairs[1]}; {repairs[0]}")
+  expect game.events.has(:satisfied(:odell)) and game.events.has(:satisfied(:pask))
+  expect game.served == 2
+}
+
+test "a card can be spoiled after the finale, which comes only once" {
+  var game = game_after(7)
+  game.enter("cut crank")
+  expect Customer.all.all(customer => game.events.has(:spoiled(customer)))
+  game.enter("undo")
+  expect game.events.count(event => event is :read(_, reading) and reading.is_restored) == 7
+  expect not game.events.has(:all_restored)
+}
+
+test "any mess can be put right" (commands: List<Command>) {
+  var game = Game.new(1)
+  for command in commands { game.play(command) }
+  for lug in all_lugs { game.play(:solder(lug, makers_wire(lug))) }
+  expect game.served == 7 and Customer.all.all(customer => is_restored(game.wiring, customer))
 }

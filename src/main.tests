@@ -41,8 +41,34 @@ test "any bytes at all end in a farewell" (input: List<u8>) with scenarios {
 
 test "a probe shows the wires, and only the words that have been heard" with scenarios {
   with_tool(() => {
-    expect sitting("probe b1\n").contains("  B1   ... .... ....             -> loose\n")
+    expect sitting("probe b4\n").contains("  B4   ... ....                  -> loose\n")
     expect sitting("solder b1 c\nlisten b\nlisten b\nlisten b\nlisten b\nlisten b\nprobe b\n")
       .contains("B, the Boot\n  B1   YOU WILL MEET             -> C, the Crown\n")
+  })
+}
+
+test "a card shows how far the machine gets, and what stops it" with scenarios {
+  (input, expected) = each(
+    (
+      "",
+      "4 of 10 words\n  | SOON  YOU WILL MEET  *fzzt*\n    A1    B1\nThe current goes nowhere. Still to say: A TALL STRANGER BY THE SEA\n",
+    ),
+    ("s b1 bell", "*ding*\n    A1    B1\nThe bell rings too soon. Still to say: A TALL STRANGER"),
+    ("s b1 b", "*clunk*\n    A1    B1\nThe next drum has nothing that fits. Still to say: A TALL"),
+    ("cut crank", "0 of 10 words\n  | *fzzt*\n"),
+    ("cut f1\ns b1 c", "She has every word, but it isn't a fortune until the bell rings.\n"),
+    ("s f1 f\ns b1 c", "She has every word, but it isn't a fortune until the bell rings.\n"),
+  )
+  with_tool(() => {
+    printed = sitting(input)
+    expect printed.contains(expected) and not printed.contains("RESTORED")
+  })
+}
+
+test "a restored card is said to the bell" with scenarios {
+  with_tool(() => {
+    expect sitting("solder b1 c").contains(
+      "Card 1, for Mrs Odell: RESTORED\n  | SOON  YOU WILL MEET  A   TALL  STRANGER  BY THE SEA  *ding*\n"
+    )
   })
 }

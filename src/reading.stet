@@ -31,10 +31,17 @@ pub spec fn says_card(wiring: Wiring, route: [Face], card: [Text]) -> Bool {
     and spoken(route) == card
 }
 
+pub spec fn is_true_reading(reading: Reading, wiring: Wiring, card: [Text]) -> Bool {
+  route = reading.saying.route
+  reading.saying.source == :lever(:crank)
+    and follows_wiring(wiring, reading.saying)
+    and reading.reached <= card.size
+    and spoken(route) == card[..reading.reached]
+    and reading.is_restored == says_card(wiring, route, card)
+}
+
 pub fn read_card(wiring: Wiring, card: [Text]) -> Reading {
-  claim result.saying.source == :lever(:crank) and follows_wiring(wiring, result.saying)
-  claim result.reached <= card.size and spoken(result.saying.route) == card[..result.reached]
-  claim result.is_restored == says_card(wiring, result.saying.route, card)
+  claim is_true_reading(result, wiring, card)
 
   // No route that says the card is overlooked, and none gets further than the one that's shown.
   claim every other: List<Face> {

@@ -1,8 +1,10 @@
 // Puts events into words. The machine's own speech is on the lines that start with a bar.
 import unicode/wrapping
+import ./customers { Customer, arrival, parting }
 import ./drums { Drum, Face }
 import ./game { Event, Game }
-import ./routes { Saying }
+import ./reading { Reading }
+import ./routes { Saying, spring }
 import ./wiring { Lug, Wire }
 
 const width = 76
@@ -12,7 +14,13 @@ const welcome = """
 
   Madame Voltana told fortunes on the pier for sixty years. Now she is on your workbench with her back off. Inside are ten drums of phrases, A to J, and from every phrase a wire runs to the drum that speaks next, or to the bell that ends the saying. At least, it used to.
 
-  The lettering has worn away, so you only learn a phrase by hearing it. Try listen, then probe B, or type help.
+  The lettering has worn away, so you only learn a phrase by hearing it. Try listen, probe B and solder, or type help.
+  """
+
+const finale = """
+  EVERY CARD IS RESTORED
+
+  They hang in a row over the bench, all true at once. Outside, the lamps are coming on along the pier. Stay and tinker as long as you like, or type quit.
   """
 
 const help = """
@@ -24,6 +32,7 @@ const help = """
   solder A1 B     run phrase A1's wire to drum B (or solder A1 bell)
   cut A1          leave that wire loose
   undo            take back your last solder or cut
+  cards           see how far she gets through each card
   quit            put down the iron
   """
 
@@ -47,8 +56,49 @@ fn event_lines(game: Game, event: Event) -> List<Text> {
     :left_alone(lug) =>
       prose("The wire from {lug_name(lug)} already {course(game.wiring.wire(lug))}.")
     :nothing_to_undo => prose("There's no work of yours to take back.")
+    :arrived(customer) => prose(arrival(customer)) + [""] + card(customer)
+    :read(customer, reading) => card_reading(customer, reading)
+    :spoiled(customer) => prose(
+      "A pin drops. That has spoiled the card of {customer.title}, and nobody will leave happy until it's put right."
+    )
+    :satisfied(customer) => prose(parting(customer))
+    :all_restored => prose(finale)
     :farewell => prose("You put down the iron and draw the dust sheet over her.")
   }
+}
+
+fn card(customer: Customer) -> List<Text> {
+  columns = 46
+  edge = "    +{"-".repeat(columns + 2)}+"
+  rows = wrapped(customer.card(), columns) + ["Madame Voltana, {customer.year}".pad_start(columns)]
+  [edge] + rows.map(row => "    : {row.pad_end(columns)} :") + [edge]
+}
+
+fn card_reading(customer: Customer, reading: Reading) -> List<Text> {
+  heading = "Card {customer.number()}, for {customer.title}"
+  if reading.is_restored { return ["{heading}: RESTORED"] + speech(reading.saying) }
+  ["{heading}: {progress(reading, customer.words())}"] + shortfall(reading, customer.words())
+}
+
+fn progress(reading: Reading, words: [Text]) -> Text {
+  "{reading.reached} of {words.size.with_noun("word", "words")}"
+}
+
+// What the machine says of a card that it can't finish, and what stops it.
+fn shortfall(reading: Reading, words: [Text]) -> List<Text> {
+  saying = reading.saying
+  is_stuck = saying.end is :drum(_) and saying.route.size < spring
+  left = words[reading.reached..].join(" ")
+  why = match saying.end {
+    :drum(_) if not is_stuck => "One winding only turns {spring} phrases."
+    _ if left.is_empty() => "She has every word, but it isn't a fortune until the bell rings."
+    :drum(_) => "The next drum has nothing that fits."
+    :bell => "The bell rings too soon."
+    :loose => "The current goes nowhere."
+  }
+
+  labeled_phrases(saying, if is_stuck { "*clunk*" } else { last_sound(saying.end) })
+    + prose(if left.is_empty() { why } else { "{why} Still to say: {left}" })
 }
 
 fn drum_name(drum: Drum) -> Text { "{drum.letter()}, the {drum.title}" }
