@@ -5,11 +5,13 @@ import ./customers { Customer }
 import ./drums { Drum, Face }
 import ./reading { Reading, is_true_reading, read_card }
 import ./routes { Saying, Source, follows_wiring }
+import ./thoughts
 import ./voice
-import ./wiring { Lug, Wire, Wiring, as_found }
+import ./wiring { Lug, Wire, Wiring, as_found, as_made }
 
 pub type Event =
   | welcome
+  | first_steps
   | help
   | said(Saying)
   | drums
@@ -23,6 +25,7 @@ pub type Event =
   | spoiled(Customer)
   | satisfied(Customer)
   | all_restored
+  | good_as_new
   | farewell
 
 type CustomerCount = Int where 0 <= it <= Customer.all.size
@@ -45,7 +48,8 @@ spec fn is_truthful(event: Event, wiring: Wiring) -> Bool {
     :spoiled(customer) => not is_restored(wiring, customer)
     :satisfied(customer) => is_restored(wiring, customer)
     :all_restored => Customer.all.all(customer => is_restored(wiring, customer))
-    :welcome | :help | :drums | :probed_drum(_) | :probed_lug(_) => true
+    :good_as_new => wiring == as_made()
+    :welcome | :first_steps | :help | :drums | :probed_drum(_) | :probed_lug(_) => true
     :rewired(_, _) | :left_alone(_) | :nothing_to_undo | :arrived(_) | :farewell => true
   }
 }
@@ -57,11 +61,17 @@ fn is_restored(wiring: Wiring, customer: Customer) -> Bool {
 pub fn Game.new(seed: Int) -> Game {
   var game = Game { wiring: as_found(), events: [:welcome], rng: random.new(seed) }
   game.admit(Customer.all[0])
+  game.say(:lever(:gauge))
+  game.events.push(:first_steps)
   game
 }
 
 // Those whose cards are pinned up, and the one at the counter.
 fn Game.customers(self) -> List<Customer> { Customer.all.first_items(@served + 1) }
+
+fn Game.unrestored(self) -> List<Customer> {
+  @customers().filter(customer => not is_restored(@wiring, customer))
+}
 
 spec fn wire_after_command(game: Game, command: Command, lug: Lug) -> Wire {
   match command {
@@ -81,7 +91,7 @@ pub fn Game.play(edit self, command: Command) {
 
   @events.clear()
   match command {
-    :listen(source) => @say(source, [])
+    :listen(source) => @say(source)
     :drums => @events.push(:drums)
     :probe_drum(drum) => @events.push(:probed_drum(drum))
     :probe_lug(lug) => @events.push(:probed_lug(lug))
@@ -96,7 +106,10 @@ pub fn Game.play(edit self, command: Command) {
     }
     :cards => for customer in @customers() { @read_out(customer) }
     :help => @events.push(:help)
-    :quit => @events.push(:farewell)
+    :quit => {
+      @say(:lever(:bow))
+      @events.push(:farewell)
+    }
   }
 }
 
@@ -109,6 +122,8 @@ fn Game.rewire(edit self, lug: Lug, wire: Wire) {
   }
 
   @serve_customers()
+  if @wiring == as_made() { @events.push(:good_as_new) }
+  @say(:lever(:gauge))
 }
 
 fn Game.report_change(edit self, customer: Customer, earlier: Reading) {
@@ -127,6 +142,7 @@ fn Game.serve_customers(edit self) {
     if not @customers().all(present => is_restored(@wiring, present)) { return }
     @events.push(:satisfied(customer))
     @served += 1
+    @say(:lever(:bow))
     if Customer.all.get(@served) is some(next) { @admit(next) } else { @events.push(:all_restored) }
   }
 }
@@ -142,7 +158,14 @@ fn Game.read_out(edit self, customer: Customer) {
   @events.push(:read(customer, reading))
 }
 
-fn Game.say(edit self, source: Source, take thought: List<Face>) {
+// All of the machine's talk goes through here, apart from its tries at the cards.
+fn Game.say(edit self, source: Source) {
+  thought: List<Face> = match source {
+    :lever(:gauge) => thoughts.condition(@wiring, @unrestored(), edit @rng)
+    :lever(:bow) => thoughts.thanks(@served)
+    :lever(:crank) | :test_lead(_) => []
+  }
+
   saying = voice.speak(@wiring, source, thought, @heard, edit @rng)
   @heard.extend(saying.route)
   @events.push(:said(saying))

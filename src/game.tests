@@ -1,4 +1,5 @@
 import ./commands { parse }
+import ./drums { Lever }
 import ./wiring { all_lugs, makers_wire }
 
 // The repairs that each card needs, in order.
@@ -81,4 +82,45 @@ test "any mess can be put right" (commands: List<Command>) {
   for command in commands { game.play(command) }
   for lug in all_lugs { game.play(:solder(lug, makers_wire(lug))) }
   expect game.served == 7 and Customer.all.all(customer => is_restored(game.wiring, customer))
+}
+
+// The words of each saying in the latest turn that started from this lever.
+fn Game.sayings(self, lever: Lever) -> List<Text> {
+  @events.filter_map(event => {
+    :said(saying) = event else return none
+    if saying.source != :lever(lever) { return none }
+    saying.route.map(face => face.text).join(" ")
+  })
+}
+
+test "its thanks come through whatever wires it has left" {
+  var game = game_after(3)
+  [garbled] = game.sayings(:bow) else panic("one customer was served")
+  expect Drum.inkwell.faces().any(face => garbled.starts_with("THANK YOU {face.text}"))
+  game.enter("solder h1 c; quit")
+  expect game.sayings(:bow) == ["THANK YOU MY PATIENT FRIEND"]
+  game.enter("cut bow; quit")
+  expect game.sayings(:bow) == [""]
+}
+
+test "it complains through the very wire that was just cut" {
+  var game = Game.new(1)
+  game.enter("cut c3")
+  expect game.sayings(:gauge) == ["SOMETHING IS LOOSE IN MY"]
+}
+
+test "its complaint points past a misleading route to the drum at fault" {
+  game = game_after(5)  // The card gets stuck after C2, but it's B4 that is loose.
+  expect game.sayings(:gauge)[0].ends_with(" BOOT I FEAR")
+}
+
+test "mending what troubles the machine always ends in a whole machine" (commands: List<Command>) {
+  var game = Game.new(1)
+  for command in commands { game.play(command) }
+  while thoughts.worst_fault(game.wiring, game.unrestored()) is some(lug) {
+    game.play(:solder(lug, makers_wire(lug)))
+  }
+
+  expect game.served == 7 and game.events.has(:good_as_new)
+  expect game.sayings(:gauge) == ["I FEEL LIKE A GOLDEN FIDDLE AT LAST"]
 }

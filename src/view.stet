@@ -4,7 +4,7 @@ import ./customers { Customer, arrival, parting }
 import ./drums { Drum, Face }
 import ./game { Event, Game }
 import ./reading { Reading }
-import ./routes { Saying, spring }
+import ./routes { Saying, Source, spring }
 import ./wiring { Lug, Wire }
 
 const width = 76
@@ -14,18 +14,22 @@ const welcome = """
 
   Madame Voltana told fortunes on the pier for sixty years. Now she is on your workbench with her back off. Inside are ten drums of phrases, A to J, and from every phrase a wire runs to the drum that speaks next, or to the bell that ends the saying. At least, it used to.
 
-  The lettering has worn away, so you only learn a phrase by hearing it. Try listen, probe B and solder, or type help.
+  The lettering has worn away, so you only learn a phrase by hearing it. Her gauge tells you which drum hurts, as well as it can through those same wires.
+  """
+
+const first_steps = """
+  Type listen to hear a fortune, and probe B to see where that drum's wires lead. A command such as solder B1 D moves a wire. There's also help.
   """
 
 const finale = """
   EVERY CARD IS RESTORED
 
-  They hang in a row over the bench, all true at once. Outside, the lamps are coming on along the pier. Stay and tinker as long as you like, or type quit.
+  They hang in a row over the bench, all true at once. Outside, the lamps are coming on along the pier. Nobody brought a card for her own voice, though. Stay and mend whatever still hurts, or type quit.
   """
 
 const help = """
   listen          turn the crank for a fortune
-  listen gauge    ask how she is (listen bow asks for her thanks)
+  listen gauge    ask where it hurts (listen bow asks for her thanks)
   listen D        start her from drum D, to learn the phrases on it
   drums           list the phrases that you've heard on each drum
   probe B         see where drum B's wires lead (or probe B1, probe crank)
@@ -44,8 +48,9 @@ pub fn turn_lines(game: Game) -> List<Text> {
 fn event_lines(game: Game, event: Event) -> List<Text> {
   match event {
     :welcome => prose(welcome)
+    :first_steps => prose(first_steps)
     :help => help.lines().map(line => "  {line}")
-    :said(saying) => speech(saying)
+    :said(saying) => [stage_direction(saying.source)] + speech(saying)
     :drums => Drum.all.flat_map(drum => drum_summary(game, drum))
     :probed_drum(drum) =>
       [drum_name(drum)] + drum.faces().map(face => probe_line(game, :face(face)))
@@ -63,6 +68,8 @@ fn event_lines(game: Game, event: Event) -> List<Text> {
     )
     :satisfied(customer) => prose(parting(customer))
     :all_restored => prose(finale)
+    :good_as_new =>
+      prose("A hum that you'd stopped noticing dies away. Every wire is where her maker left it.")
     :farewell => prose("You put down the iron and draw the dust sheet over her.")
   }
 }
@@ -155,6 +162,15 @@ fn prose(text: Str) -> List<Text> {
 
 fn wrapped(text: Str, columns: Int) -> List<Text> {
   wrapping.at_spaces(text, F64(columns), word => F64(word.char_count()))
+}
+
+fn stage_direction(source: Source) -> Text {
+  match source {
+    :lever(:crank) => "You turn the crank."
+    :lever(:gauge) => "Her gauge quivers."
+    :lever(:bow) => "She creaks into a bow."
+    :test_lead(drum) => "You hold the test lead to {drum_name(drum)}."
+  }
 }
 
 table last_sound(end: Wire) -> Str {
