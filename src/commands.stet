@@ -11,6 +11,7 @@ pub type Command =
   | solder(Lug, Wire)
   | undo
   | cards
+  | ask(List<Text>)
   | help
   | quit
 
@@ -20,6 +21,7 @@ pub table Mistake | advice: Str {
   bad_probe       | "Probe a drum (A to J), a phrase or a lever, as in: probe B"
   bad_solder      | "Solder from a phrase or a lever to a drum or the bell, as in: solder A1 B"
   bad_cut         | "Cut the wire of one phrase or lever, as in: cut A1"
+  bad_ask         | "Give her some words to try, as in: ask never trust a tall sailor"
   no_such_lug     | "A wire starts at a lever, or at a phrase such as A1. Type drums to list them."
   no_such_end     | "A wire ends at the bell, or at a whole drum (A to J), as in: solder A1 B"
 }
@@ -41,6 +43,7 @@ pub fn parse(line: Str) -> Command {
     ("cut", _) => fail Mistake.bad_cut
     ("undo" | "u", []) => :undo
     ("cards" | "card" | "c", []) => :cards
+    ("ask", typed) => ask(typed)
     ("help" | "?", _) => :help
     ("quit" | "exit", []) => :quit
     (name, []) if Lever.from_name(name) is some(lever) => :listen(:lever(lever))
@@ -53,6 +56,15 @@ fn solder(from: Str, to: Str) -> Command {
   if to == "bell" { return :solder(lug, :bell) }
   drum = drum_named(to) else fail Mistake.no_such_end
   :solder(lug, :drum(drum))
+}
+
+const punctuation = ascii_set(".,;:!?\"")
+
+// The drums have only capitals, and no punctuation around their words.
+fn ask(typed: [Text]) -> Command {
+  words = typed.map(word => word.trim_chars(punctuation).upper_ascii()).filter(word => word != "")
+  if words.is_empty() { fail Mistake.bad_ask }
+  :ask(words)
 }
 
 fn lug_named(name: Str) -> Lug? {
@@ -85,3 +97,5 @@ expect parse("cut a1") == :solder(:face(:a1), :loose)
 expect parse("solder b1") fails Mistake.bad_solder
 expect parse("solder b6 c") fails Mistake.no_such_lug
 expect parse("solder b1 c1") fails Mistake.no_such_end
+expect parse("ask \"Soon, the mayor's goat !\"") == :ask(["SOON", "THE", "MAYOR'S", "GOAT"])
+expect parse("ask ?") fails Mistake.bad_ask

@@ -22,6 +22,7 @@ pub type Event =
   | nothing_to_undo
   | arrived(Customer)
   | read(Customer, Reading)
+  | asked(List<Text>, Reading)
   | spoiled(Customer)
   | satisfied(Customer)
   | all_restored
@@ -45,6 +46,7 @@ spec fn is_truthful(event: Event, wiring: Wiring) -> Bool {
   match event {
     :said(saying) => follows_wiring(wiring, saying)
     :read(customer, reading) => is_true_reading(reading, wiring, customer.words())
+    :asked(words, reading) => is_true_reading(reading, wiring, words)
     :spoiled(customer) => not is_restored(wiring, customer)
     :satisfied(customer) => is_restored(wiring, customer)
     :all_restored => Customer.all.all(customer => is_restored(wiring, customer))
@@ -105,6 +107,7 @@ pub fn Game.play(edit self, command: Command) {
       none => @events.push(:nothing_to_undo)
     }
     :cards => for customer in @customers() { @read_out(customer) }
+    :ask(words) => @try_words(words)
     :help => @events.push(:help)
     :quit => {
       @say(:lever(:bow))
@@ -156,6 +159,12 @@ fn Game.read_out(edit self, customer: Customer) {
   reading = read_card(@wiring, customer.words())
   @heard.extend(reading.saying.route)
   @events.push(:read(customer, reading))
+}
+
+fn Game.try_words(edit self, words: [Text]) {
+  reading = read_card(@wiring, words)
+  @heard.extend(reading.saying.route)
+  @events.push(:asked(words, reading))
 }
 
 // All of the machine's talk goes through here, apart from its tries at the cards.

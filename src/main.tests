@@ -72,3 +72,16 @@ test "a restored card is said to the bell" with scenarios {
     )
   })
 }
+
+test "the machine tries the tinkerer's own words" with scenarios {
+  (input, expected) = each(
+    ("ask Soon you will find a tall friend.", "She can say that.\n  | SOON  YOU WILL FIND  A "),
+    ("ask soon it will rain", "She gets through 1 of 4 words.\n  | SOON  *clunk*\n"),
+    (
+      "ask {"before the frost ".repeat(13)}",
+      "One winding only turns 12 phrases. Still to say: BEFORE THE FROST\n",
+    ),
+    ("ask \u{1b}[2j", "Still to say: \u{fffd}[2J\n"),
+  )
+  with_tool(() => { expect sitting(input).contains(expected) })
+}

@@ -1,4 +1,5 @@
 // Puts events into words. The machine's own speech is on the lines that start with a bar.
+import printf
 import unicode/wrapping
 import ./customers { Customer, arrival, parting }
 import ./drums { Drum, Face }
@@ -37,6 +38,7 @@ const help = """
   cut A1          leave that wire loose
   undo            take back your last solder or cut
   cards           see how far she gets through each card
+  ask WORDS       see whether she could say a fortune of your own
   quit            put down the iron
   """
 
@@ -63,6 +65,7 @@ fn event_lines(game: Game, event: Event) -> List<Text> {
     :nothing_to_undo => prose("There's no work of yours to take back.")
     :arrived(customer) => prose(arrival(customer)) + [""] + card(customer)
     :read(customer, reading) => card_reading(customer, reading)
+    :asked(words, reading) => own_reading(words, reading)
     :spoiled(customer) => prose(
       "A pin drops. That has spoiled the card of {customer.title}, and nobody will leave happy until it's put right."
     )
@@ -87,6 +90,11 @@ fn card_reading(customer: Customer, reading: Reading) -> List<Text> {
   ["{heading}: {progress(reading, customer.words())}"] + shortfall(reading, customer.words())
 }
 
+fn own_reading(words: [Text], reading: Reading) -> List<Text> {
+  if reading.is_restored { return ["She can say that."] + speech(reading.saying) }
+  ["She gets through {progress(reading, words)}."] + shortfall(reading, words)
+}
+
 fn progress(reading: Reading, words: [Text]) -> Text {
   "{reading.reached} of {words.size.with_noun("word", "words")}"
 }
@@ -95,7 +103,7 @@ fn progress(reading: Reading, words: [Text]) -> Text {
 fn shortfall(reading: Reading, words: [Text]) -> List<Text> {
   saying = reading.saying
   is_stuck = saying.end is :drum(_) and saying.route.size < spring
-  left = words[reading.reached..].join(" ")
+  left = printf.replace_control_chars(words[reading.reached..].join(" "))
   why = match saying.end {
     :drum(_) if not is_stuck => "One winding only turns {spring} phrases."
     _ if left.is_empty() => "She has every word, but it isn't a fortune until the bell rings."
