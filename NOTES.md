@@ -11,3 +11,15 @@
 4. However I loop the wires, the machine stops talking.
 5. A wire moves only when I move it, and no other wire moves with it.
 6. Whatever mess I make, I can still restore every card at once.
+
+## Other rules
+- One winding turns 12 phrases. A longer route isn't complete, so it restores no card.
+- A card gets only as far as the last whole phrase that fits it.
+- The next customer comes once every card in the shop is restored at the same time. Any route will do, and not just the maker's.
+- After each change of a wire, the machine tries every card, reports those that changed, and comments on its condition. It gives thanks when a customer leaves, and when you do.
+- The machine chooses which face a drum shows, but only the wires choose the next drum. If a drum has nothing that it meant to say, the drum spins, and favors phrases that you haven't heard.
+- It complains of the first wire that differs from its maker's along an unrestored card's original route, or else anywhere. So it may call a wire crossed even though your cards are content with it. It feels a lever's fault in the drum that the lever should start.
+- A phrase is shown as dots until it has been heard.
+- Commands ignore case, a drum's name does for its letter, and `l`, `d`, `p`, `s`, `u` and `c` are short for listen, drums, probe, solder, undo and cards. `ask` ignores punctuation around words.
+- Undo takes back wires, but not customers or what you've heard.
+- The end of the input is a quit.
