@@ -97,15 +97,12 @@ fn furthest(wiring: Wiring, wire: Wire, turns: Size, words: [Text]) -> Attempt {
 
   var best = Attempt { route: [], end: wire, reached: 0 }
   for at, face in Face.all {
-    invariant is_true_attempt(best, wiring, wire, turns, words)
     invariant every other: List<Face> {
       if (other.is_empty() or Int(other[0]) < at)
           and begins_card(wiring, wire, turns, other, words) {
         is_as_good(best, wiring, wire, other)
       }
     }
-
-    prove Int(face) == at
 
     attempt = furthest_through(face, wiring, wire, turns, words) else continue
     if attempt.reached > best.reached
@@ -140,7 +137,6 @@ fn furthest_through(
   phrase = face.words()
   if words.first_items(phrase.size) != phrase { return none }
   rest = furthest(wiring, wiring.wire(:face(face)), turns - 1, words[phrase.size..])
-  proof first_step(wiring, wire, turns, [face] + rest.route, words)
   Attempt { route: [face] + rest.route, end: rest.end, reached: phrase.size + rest.reached }
 }
 

@@ -22,6 +22,7 @@ pub fn speak(
   first = first_wire(wiring, source)
   var route = List<Face>(), wire = first
   while route.size < spring and wire is :drum(drum) {
+    // What has been said so far follows the wires, and `wire` is the one that leaves it.
     invariant is_route(wiring, first, route) and wire == wire_after(wiring, first, route)
 
     face = turn(drum, edit thought, heard, edit rng)
