@@ -3,7 +3,7 @@ import random
 import ./commands { Command }
 import ./customers { Customer }
 import ./drums { Drum, Face }
-import ./reading { Reading, is_true_reading, read_card }
+import ./reading { Reading, is_true_reading, read_card, says_card }
 import ./routes { Saying, Source, follows_wiring }
 import ./thoughts
 import ./voice
@@ -57,6 +57,8 @@ spec fn is_truthful(event: Event, wiring: Wiring) -> Bool {
 }
 
 fn is_restored(wiring: Wiring, customer: Customer) -> Bool {
+  claim result == any route: List<Face> { says_card(wiring, route, customer.words()) }
+
   read_card(wiring, customer.words()).is_restored
 }
 
