@@ -194,11 +194,11 @@ fn labeled_phrases(saying: Saying, ending: Str) -> List<Text> {
   cells = saying.route.map(face => (copy face.text, face.label())) + [(copy ending, "")]
   var rows: List<(Text, Text)> = [("  | ", "    ")]
   for (phrase, label) in cells {
-    if rows[rows.size - 1].0.size + phrase.size > width { rows.push(("  | ", "    ")) }
+    columns = max(phrase.size, label.size)
+    if rows[rows.size - 1].0.size + columns > width { rows.push(("  | ", "    ")) }
     edit row = rows[rows.size - 1]
-    columns = max(phrase.size, label.size) + 2
-    row.0.add(phrase.pad_end(columns))
-    row.1.add(label.pad_end(columns))
+    row.0.add(phrase.pad_end(columns + 2))
+    row.1.add(label.pad_end(columns + 2))
   }
 
   rows

@@ -16,3 +16,9 @@ test "wrapped speech has the route's words in order, and no others" (route: List
   expect shown.words().list().join(" ")
     == (route.map(face => face.text) + [last_sound(end)]).join(" ")
 }
+
+test "a label that is wider than its phrase still fits on the row" {
+  route: List<Face> = [:h4, :h3, :h2, :d1, :i8, :c1, :d1, :c1]
+  expect speech(Saying { source: :lever(:crank), route, end: :bell })
+    .all(line => line.size <= width)
+}
