@@ -1,5 +1,4 @@
 // The wires. Each lever and each face has a lug, and one wire runs from each lug.
-import arrays
 import ./drums { Drum, Face, Lever }
 
 pub type Lug = lever(Lever) | face(Face)
@@ -79,10 +78,9 @@ const damage: List<(Face, Wire)> = [
 ]
 
 pub fn as_made() -> Wiring {
-  Wiring {
-    levers: arrays.map(Lever.all, lever => makers_wire(:lever(lever))),
-    faces: arrays.map(Face.all, face => makers_wire(:face(face))),
-  }
+  var wiring = Wiring { levers: [Wire.loose; Lever.all.size], faces: [Wire.loose; Face.all.size] }
+  for lug in all_lugs { wiring.connect(lug, makers_wire(lug)) }
+  wiring
 }
 
 pub fn as_found() -> Wiring {
