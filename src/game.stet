@@ -3,8 +3,8 @@ import random
 import ./commands { Command }
 import ./customers { Customer }
 import ./drums { Drum, Face }
-import ./reading { Reading, is_true_reading, read_card, says_card }
-import ./routes { Saying, Source, follows_wiring }
+import ./reading { Reading, can_say, is_best_reading, read_card }
+import ./routes { Saying, Source, follows_wiring, is_finished }
 import ./thoughts
 import ./voice
 import ./wiring { Lug, Wire, Wiring, as_found, as_made }
@@ -44,9 +44,9 @@ pub type Game {
 
 spec fn is_truthful(event: Event, wiring: Wiring) -> Bool {
   match event {
-    :said(saying) => follows_wiring(wiring, saying)
-    :read(customer, reading) => is_true_reading(reading, wiring, customer.words())
-    :asked(words, reading) => is_true_reading(reading, wiring, words)
+    :said(saying) => follows_wiring(wiring, saying) and is_finished(saying)
+    :read(customer, reading) => is_best_reading(reading, wiring, customer.words())
+    :asked(words, reading) => is_best_reading(reading, wiring, words)
     :spoiled(customer) => not is_restored(wiring, customer)
     :satisfied(customer) => is_restored(wiring, customer)
     :all_restored => Customer.all.all(customer => is_restored(wiring, customer))
@@ -57,7 +57,7 @@ spec fn is_truthful(event: Event, wiring: Wiring) -> Bool {
 }
 
 fn is_restored(wiring: Wiring, customer: Customer) -> Bool {
-  claim result == any route: List<Face> { says_card(wiring, route, customer.words()) }
+  claim result == can_say(wiring, customer.words())
 
   read_card(wiring, customer.words()).is_restored
 }

@@ -40,20 +40,23 @@ pub spec fn is_true_reading(reading: Reading, wiring: Wiring, card: [Text]) -> B
     and reading.is_restored == says_card(wiring, route, card)
 }
 
-pub fn read_card(wiring: Wiring, card: [Text]) -> Reading {
-  claim is_true_reading(result, wiring, card)
+pub spec fn can_say(wiring: Wiring, card: [Text]) -> Bool {
+  any route: List<Face> { says_card(wiring, route, card) }
+}
 
-  // No route that says the card is overlooked, and none gets further than the one that's shown.
-  claim every other: List<Face> {
-    if says_card(wiring, other, card) { result.is_restored }
-  }
-
-  claim every other: List<Face> {
-    if begins_card(wiring, wiring.wire(:lever(:crank)), spring, other, card) {
-      spoken(other).size <= result.reached
+// No route that says the card is overlooked, and none gets further than the one that's shown.
+pub spec fn is_best_reading(reading: Reading, wiring: Wiring, card: [Text]) -> Bool {
+  is_true_reading(reading, wiring, card)
+    and reading.is_restored == can_say(wiring, card)
+    and every other: List<Face> {
+      if begins_card(wiring, wiring.wire(:lever(:crank)), spring, other, card) {
+        spoken(other).size <= reading.reached
+      }
     }
-  }
+}
 
+pub fn read_card(wiring: Wiring, card: [Text]) -> Reading {
+  claim is_best_reading(result, wiring, card)
   claim terminates
 
   best = furthest(wiring, wiring.wire(:lever(:crank)), spring, card)

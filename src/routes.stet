@@ -13,6 +13,7 @@ pub data Saying { source: Source, route: List<Face>, end: Wire }
 
 pub fn first_wire(wiring: Wiring, source: Source) -> Wire {
   claim if source is :lever(lever) { result == wiring.wire(:lever(lever)) }
+  claim if source is :test_lead(drum) { result == :drum(drum) }
 
   match source {
     :lever(lever) => wiring.wire(:lever(lever))
@@ -36,4 +37,9 @@ pub spec fn follows_wiring(wiring: Wiring, saying: Saying) -> Bool {
   is_route(wiring, first, saying.route)
     and saying.end == wire_after(wiring, first, saying.route)
     and saying.route.size <= spring
+}
+
+// It goes on to the bell or a loose wire, unless the spring runs down first.
+pub spec fn is_finished(saying: Saying) -> Bool {
+  saying.end is not :drum(_) or saying.route.size == spring
 }

@@ -2,7 +2,9 @@
 // the next drum, so what it means and what it says can be far apart.
 import random
 import ./drums { Drum, Face }
-import ./routes { Saying, Source, first_wire, follows_wiring, is_route, spring, wire_after }
+import ./routes {
+  Saying, Source, first_wire, follows_wiring, is_finished, is_route, spring, wire_after,
+}
 import ./wiring { Wiring }
 
 // `thought` is the faces that the machine means to show, and `heard` those that the tinkerer knows.
@@ -14,9 +16,7 @@ pub fn speak(
   edit rng: random.Rng,
 ) -> Saying {
   claim result.source == source and follows_wiring(wiring, result)
-
-  // It goes on to the bell or a loose wire, unless the spring runs down first.
-  claim if result.end is :drum(_) { result.route.size == spring }
+  claim is_finished(result)
   claim terminates
 
   first = first_wire(wiring, source)
