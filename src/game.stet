@@ -47,13 +47,25 @@ spec fn is_truthful(event: Event, wiring: Wiring) -> Bool {
     :said(saying) => follows_wiring(wiring, saying) and is_finished(saying)
     :read(customer, reading) => is_best_reading(reading, wiring, customer.words())
     :asked(words, reading) => is_best_reading(reading, wiring, words)
-    :spoiled(customer) => not is_restored(wiring, customer)
-    :satisfied(customer) => is_restored(wiring, customer)
-    :all_restored => Customer.all.all(customer => is_restored(wiring, customer))
+    :spoiled(customer) => not can_say(wiring, customer.words())
+    :satisfied(customer) => restores_cards(wiring, Int(customer) + 1)
+    :all_restored => restores_cards(wiring, Customer.all.size)
     :good_as_new => wiring == as_made()
     :welcome | :first_steps | :help | :drums | :probed_drum(_) | :probed_lug(_) => true
     :rewired(_, _) | :left_alone(_) | :nothing_to_undo | :arrived(_) | :farewell => true
   }
+}
+
+// The cards of the first `count` customers all hold at once.
+spec fn restores_cards(wiring: Wiring, count: Int) -> Bool {
+  every customer: Customer {
+    if Int(customer) < count { can_say(wiring, customer.words()) }
+  }
+}
+
+// Nobody is kept waiting while every card in the shop is restored.
+spec fn is_settled(game: Game) -> Bool {
+  game.served == Customer.all.size or not restores_cards(game.wiring, game.served + 1)
 }
 
 fn is_restored(wiring: Wiring, customer: Customer) -> Bool {
@@ -85,11 +97,23 @@ spec fn wire_after_command(game: Game, command: Command, lug: Lug) -> Wire {
   }
 }
 
+spec fn moves_wire(game: Game, command: Command) -> Bool {
+  match command {
+    :solder(lug, wire) => wire != game.wiring.wire(lug)
+    :undo => not game.earlier_wires.is_empty()
+    else => false
+  }
+}
+
 pub fn Game.play(edit self, command: Command) {
   // Only a solder or an undo moves a wire, and it moves just the one.
   claim every lug: Lug {
     @wiring.wire(lug) == wire_after_command(old self, command, lug)
   }
+
+  // Customers leave only when a wire moves, and then all who can do so. None comes back.
+  claim if moves_wire(old self, command) { is_settled(self) } else { @served == old @served }
+  claim @served >= old @served
 
   claim terminates
 
@@ -141,6 +165,8 @@ fn Game.report_change(edit self, customer: Customer, earlier: Reading) {
 // A customer leaves only once every card in the shop is restored, so that a repair which spoils
 // an older card has to be put right. The next card may be restored already.
 fn Game.serve_customers(edit self) {
+  claim is_settled(self) and @served >= old @served
+
   while Customer.all.get(@served) is some(customer) {
     decreases Customer.all.size - @served
 
