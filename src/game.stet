@@ -1,4 +1,6 @@
 // One sitting at the workbench. It turns each command into events, which the view puts into words.
+part promises
+
 import random
 import ./commands { Command }
 import ./customers { Customer }
@@ -97,6 +99,13 @@ spec fn wire_after_command(game: Game, command: Command, lug: Lug) -> Wire {
   }
 }
 
+spec fn earlier_wires_after(game: Game, command: Command) -> [(Lug, Wire)] {
+  earlier = game.earlier_wires
+  if not moves_wire(game, command) { return earlier }
+  if command is :solder(lug, _) { return earlier + [(lug, game.wiring.wire(lug))] }
+  earlier[..earlier.size - 1]
+}
+
 spec fn moves_wire(game: Game, command: Command) -> Bool {
   match command {
     :solder(lug, wire) => wire != game.wiring.wire(lug)
@@ -110,6 +119,9 @@ pub fn Game.play(edit self, command: Command) {
   claim every lug: Lug {
     @wiring.wire(lug) == wire_after_command(old self, command, lug)
   }
+
+  // Only a solder notes where a wire led, and an undo uses up the latest note.
+  claim @earlier_wires == earlier_wires_after(old self, command)
 
   // Customers leave only when a wire moves, and then all who can do so. None comes back.
   claim if moves_wire(old self, command) { is_settled(self) } else { @served == old @served }

@@ -1,0 +1,39 @@
+// Promises that take several turns to keep. Each function plays them on any game at all, and its
+// claim says how that has to end. The program itself never calls them.
+part of game
+
+// Whatever the tinkerer does from here on, undoing it puts every wire back where it is now.
+pub fn undo_takes_back(take game: Game, commands: [Command]) -> Bool {
+  claim result
+  claim terminates
+
+  start = game.wiring
+  kept = game.earlier_wires.size
+  for command in commands {
+    invariant unwinds_to(game, kept, start)
+
+    // An undo of older work would go back past the start.
+    if command is not :undo or game.earlier_wires.size > kept { game.play(command) }
+  }
+
+  while game.earlier_wires.size > kept {
+    invariant unwinds_to(game, kept, start)
+    decreases game.earlier_wires.size
+
+    game.play(:undo)
+  }
+
+  game.wiring == start
+}
+
+// Taking back all but the first `kept` changes would give this wiring.
+spec fn unwinds_to(game: Game, kept: Int, wiring: Wiring) -> Bool {
+  0 <= kept <= game.earlier_wires.size and every lug: Lug {
+    wire_before(game.earlier_wires[kept..], lug, game.wiring.wire(lug)) == wiring.wire(lug)
+  }
+}
+
+spec fn wire_before(changes: [(Lug, Wire)], lug: Lug, now: Wire) -> Wire {
+  (changed, was) = changes.last() else return now
+  wire_before(changes[..changes.size - 1], lug, if changed == lug { was } else { now })
+}
