@@ -1,5 +1,5 @@
 // One sitting at the workbench. It turns each command into events, which the view puts into words.
-part promises
+part turn_rules, promises
 
 import random
 import ./commands { Command }
@@ -44,32 +44,6 @@ pub type Game {
 }
   claim every event in @events { is_truthful(event, @wiring) }
 
-spec fn is_truthful(event: Event, wiring: Wiring) -> Bool {
-  match event {
-    :said(saying) => follows_wiring(wiring, saying) and is_finished(saying)
-    :read(customer, reading) => is_best_reading(reading, wiring, customer.words())
-    :asked(words, reading) => is_best_reading(reading, wiring, words)
-    :spoiled(customer) => not can_say(wiring, customer.words())
-    :satisfied(customer) => restores_cards(wiring, Int(customer) + 1)
-    :all_restored => restores_cards(wiring, Customer.all.size)
-    :good_as_new => wiring == as_made()
-    :welcome | :first_steps | :help | :drums | :probed_drum(_) | :probed_lug(_) => true
-    :rewired(_, _) | :left_alone(_) | :nothing_to_undo | :arrived(_) | :farewell => true
-  }
-}
-
-// The cards of the first `count` customers all hold at once.
-spec fn restores_cards(wiring: Wiring, count: Int) -> Bool {
-  every customer: Customer {
-    if Int(customer) < count { can_say(wiring, customer.words()) }
-  }
-}
-
-// Nobody is kept waiting while every card in the shop is restored.
-spec fn is_settled(game: Game) -> Bool {
-  game.served == Customer.all.size or not restores_cards(game.wiring, game.served + 1)
-}
-
 fn is_restored(wiring: Wiring, customer: Customer) -> Bool {
   claim result == can_say(wiring, customer.words())
 
@@ -89,29 +63,6 @@ fn Game.customers(self) -> List<Customer> { Customer.all.first_items(@served + 1
 
 fn Game.unrestored(self) -> List<Customer> {
   @customers().filter(customer => not is_restored(@wiring, customer))
-}
-
-spec fn wire_after_command(game: Game, command: Command, lug: Lug) -> Wire {
-  match command {
-    :solder(soldered, wire) if soldered == lug => wire
-    :undo if game.earlier_wires.last() is some((changed, wire)) and changed == lug => wire
-    else => game.wiring.wire(lug)
-  }
-}
-
-spec fn earlier_wires_after(game: Game, command: Command) -> [(Lug, Wire)] {
-  earlier = game.earlier_wires
-  if not moves_wire(game, command) { return earlier }
-  if command is :solder(lug, _) { return earlier + [(lug, game.wiring.wire(lug))] }
-  earlier[..earlier.size - 1]
-}
-
-spec fn moves_wire(game: Game, command: Command) -> Bool {
-  match command {
-    :solder(lug, wire) => wire != game.wiring.wire(lug)
-    :undo => not game.earlier_wires.is_empty()
-    else => false
-  }
 }
 
 pub fn Game.play(edit self, command: Command) {
