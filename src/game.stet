@@ -74,6 +74,9 @@ pub fn Game.play(edit self, command: Command) {
   // Only a solder notes where a wire led, and an undo uses up the latest note.
   claim @earlier_wires == earlier_wires_after(old self, command)
 
+  // A turn that moves no wire does what was asked, and nothing else.
+  claim if not moves_wire(old self, command) { answers(@events, command, @served) }
+
   // Customers leave only when a wire moves, and then all who can do so. None comes back.
   claim if moves_wire(old self, command) { is_settled(self) } else { @served == old @served }
   claim @served >= old @served

@@ -49,3 +49,28 @@ spec fn moves_wire(game: Game, command: Command) -> Bool {
     else => false
   }
 }
+
+spec fn is_saying_from(event: Event, source: Source) -> Bool {
+  event is :said(saying) and saying.source == source
+}
+
+spec fn is_reading_of(event: Event, customer: Customer) -> Bool {
+  event is :read(owner, _) and owner == customer
+}
+
+// The events of a turn that moves no wire. That each of them is true is left to `is_truthful`.
+spec fn answers(events: [Event], command: Command, served: Int) -> Bool {
+  match command {
+    :listen(source) => events is [event] and is_saying_from(event, source)
+    :drums => events is [:drums]
+    :probe_drum(drum) => events is [:probed_drum(probed)] and probed == drum
+    :probe_lug(lug) => events is [:probed_lug(probed)] and probed == lug
+    :solder(lug, _) => events is [:left_alone(left)] and left == lug
+    :undo => events is [:nothing_to_undo]
+    :cards => events.size == min(served + 1, Customer.all.size)
+      and every at, event in events { is_reading_of(event, Customer.all[at]) }
+    :ask(words) => events is [:asked(tried, _)] and tried == words
+    :help => events is [:help]
+    :quit => events is [thanks, :farewell] and is_saying_from(thanks, :lever(:bow))
+  }
+}
