@@ -9,7 +9,7 @@ import ./reading { Reading, can_say, is_best_reading, read_card }
 import ./routes { Saying, Source, follows_wiring, is_finished }
 import ./thoughts
 import ./voice
-import ./wiring { Lug, Wire, Wiring, as_found, as_made }
+import ./wiring { Lug, Wire, Wiring, as_found, as_made, same_wires }
 
 pub type Event =
   | welcome
@@ -77,6 +77,14 @@ pub fn Game.play(edit self, command: Command) {
   // A turn that moves no wire does what was asked, and nothing else.
   claim if not moves_wire(old self, command) { answers(@events, command, @served) }
 
+  // A turn that moves one says which, and reports all that came of it.
+  claim if moves_wire(old self, command) {
+    @events.first() is some(:rewired(lug, was))
+      and lug == moved_lug(old self, command)
+      and was == (old @wiring).wire(lug)
+      and reports_change(@events, old @wiring, @wiring, old @served, @served)
+  }
+
   // Customers leave only when a wire moves, and then all who can do so. None comes back.
   claim if moves_wire(old self, command) { is_settled(self) } else { @served == old @served }
   claim @served >= old @served
@@ -109,10 +117,17 @@ pub fn Game.play(edit self, command: Command) {
 }
 
 fn Game.rewire(edit self, lug: Lug, wire: Wire) {
+  claim @events.first() == :rewired(lug, was: (old @wiring).wire(lug))
+  claim reports_change(@events, old @wiring, @wiring, old @served, @served)
+
   earlier = @wiring
   @events = [:rewired(lug, was: @wiring.wire(lug))]
   @wiring.connect(lug, wire)
-  for customer in @customers() {
+  for at, customer in @customers() {
+    invariant @events.first() == :rewired(lug, was: earlier.wire(lug))
+    invariant reports_cards(@events, earlier, @wiring, at)
+    invariant every event in @events { event is :rewired(_, _) | :spoiled(_) | :read(_, _) }
+
     @report_change(customer, read_card(earlier, customer.words()))
   }
 
@@ -131,9 +146,15 @@ fn Game.report_change(edit self, customer: Customer, earlier: Reading) {
 // A customer leaves only once every card in the shop is restored, so that a repair which spoils
 // an older card has to be put right. The next card may be restored already.
 fn Game.serve_customers(edit self) {
+  proved require reports_customers(@events, @served, @served)
+
   claim is_settled(self) and @served >= old @served
+  claim reports_customers(@events, old @served, @served) and keeps_news(old @events, @events)
 
   while Customer.all.get(@served) is some(customer) {
+    invariant @served >= old @served
+    invariant reports_customers(@events, old @served, @served)
+    invariant keeps_news(old @events, @events)
     decreases Customer.all.size - @served
 
     if not @customers().all(present => is_restored(@wiring, present)) { return }

@@ -13,17 +13,32 @@ pub fn undo_takes_back(take game: Game, commands: [Command]) -> Bool {
     invariant unwinds_to(game, kept, start)
 
     // An undo of older work would go back past the start.
-    if command is not :undo or game.earlier_wires.size > kept { game.play(command) }
+    if command is not :undo or game.earlier_wires.size > kept {
+      play_on(edit game, command, kept, start)
+    }
   }
 
   while game.earlier_wires.size > kept {
     invariant unwinds_to(game, kept, start)
     decreases game.earlier_wires.size
 
-    game.play(:undo)
+    play_on(edit game, :undo, kept, start)
   }
 
+  proof same_wires(game.wiring, start)
+
   game.wiring == start
+}
+
+fn play_on(edit game: Game, command: Command, kept: Size, start: Wiring) {
+  proved require unwinds_to(game, kept, start)
+  proved require command is not :undo or game.earlier_wires.size > kept
+
+  claim unwinds_to(game, kept, start)
+  claim if command is :undo { game.earlier_wires.size < old game.earlier_wires.size }
+  claim terminates
+
+  game.play(command)
 }
 
 // Taking back all but the first `kept` changes would give this wiring.

@@ -74,3 +74,62 @@ spec fn answers(events: [Event], command: Command, served: Int) -> Bool {
     :quit => events is [thanks, :farewell] and is_saying_from(thanks, :lever(:bow))
   }
 }
+
+spec fn moved_lug(game: Game, command: Command) -> Lug? {
+  if command is :solder(lug, _) { return lug }
+  game.earlier_wires.last()?.0
+}
+
+// The events of a turn that took the wiring from `before` to `after`, and the number of customers
+// served from `were_served` to `served`.
+spec fn reports_change(
+  events: [Event],
+  before: Wiring,
+  after: Wiring,
+  were_served: Int,
+  served: Int,
+) -> Bool {
+  opaque
+
+  reports_cards(events, before, after, were_served + 1)
+    and reports_customers(events, were_served, served)
+    and events.has(:good_as_new) == (after == as_made())
+    and events.last() is some(last)
+    and is_saying_from(last, :lever(:gauge))
+}
+
+// Of the first `count` cards, each one that the change spoiled is called spoiled, and no other is.
+// Each is read out if it has a new verdict, or if the machine now gets a different way through it.
+spec fn reports_cards(events: [Event], before: Wiring, after: Wiring, count: Int) -> Bool {
+  every customer: Customer {
+    was = read_card(before, customer.words())
+    now = read_card(after, customer.words())
+    is_present = Int(customer) < count
+    has_changed = now.is_restored != was.is_restored or (not now.is_restored and now != was)
+    events.has(:spoiled(customer)) == (is_present and was.is_restored and not now.is_restored)
+      and if is_present and has_changed { reads_out(events, customer) }
+  }
+}
+
+// Customers leave and arrive in their order. Each who leaves gets a bow, each who arrives has their
+// card tried, and the finale comes as the last one leaves.
+spec fn reports_customers(events: [Event], were_served: Int, served: Int) -> Bool {
+  events.has(:all_restored) == (were_served < served and served == Customer.all.size)
+    and events.count(event => is_saying_from(event, :lever(:bow))) == served - were_served
+    and every customer: Customer {
+      has_arrived = were_served < Int(customer) <= served
+      events.has(:satisfied(customer)) == (were_served <= Int(customer) < served)
+        and events.has(:arrived(customer)) == has_arrived
+        and if has_arrived { reads_out(events, customer) }
+    }
+}
+
+spec fn reads_out(events: [Event], customer: Customer) -> Bool {
+  any event in events { is_reading_of(event, customer) }
+}
+
+// The later events go on from the earlier, with no more news of a spoiled card or a whole machine.
+spec fn keeps_news(earlier: [Event], later: [Event]) -> Bool {
+  earlier.is_prefix_of(later)
+    and every event in later[earlier.size..] { event is not :spoiled(_) | :good_as_new }
+}

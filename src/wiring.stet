@@ -26,6 +26,21 @@ pub fn Wiring.connect(edit self, lug: Lug, wire: Wire) {
   }
 }
 
+// A wiring is nothing more than its wires.
+pub proof fn same_wires(a: Wiring, b: Wiring) {
+  require every lug: Lug { a.wire(lug) == b.wire(lug) }
+
+  claim a == b
+
+  prove every at, lever in Lever.all { a.levers[at] == b.levers[at] } by {
+    prove a.wire(:lever(lever)) == b.wire(:lever(lever))
+  }
+
+  prove every at, face in Face.all { a.faces[at] == b.faces[at] } by {
+    prove a.wire(:face(face)) == b.wire(:face(face))
+  }
+}
+
 pub const all_lugs: List<Lug> =
   Lever.all.map(lever => Lug.lever(lever)) + Face.all.map(face => Lug.face(face))
 
