@@ -16,7 +16,7 @@ pub fn Customer.number(self) -> Int { Int(self) + 1 }
 
 pub fn Customer.card(self) -> Text { @printed_by.map(face => face.text).join(" ") }
 
-pub fn Customer.words(self) -> List<Text> { words_of(@card()) }
+pub fn Customer.words(self) -> List<Text> { @printed_by.flat_map(face => face.words()) }
 
 pub table arrival(customer: Customer) -> Str {
   :odell     => "Mrs Odell comes in out of the rain and takes a card from behind a photograph in her purse. \"He was five foot four,\" she says, \"but he was standing on the sea wall. Could it still say this?\""
@@ -37,6 +37,8 @@ pub table parting(customer: Customer) -> Str {
   :lindqvist => "\"Thirty years with the ballet,\" says Miss Lindqvist. She pins her card up higher than the others, on tiptoe, because she can."
   :ada       => "Ada listens with her hand flat on the cabinet. \"He can't have known which fortune I'd get,\" she says. Then she looks at the little wire that runs to the Heart, and the phrase that no other card has ever had. \"Oh,\" she says. \"Oh, he did.\""
 }
+
+expect Customer.all.all(customer => customer.words() == words_of(customer.card()))
 
 expect Customer.all.map(customer => customer.card()) == [
   "SOON YOU WILL MEET A TALL STRANGER BY THE SEA",

@@ -5,11 +5,13 @@ import random
 import ./commands { Command }
 import ./customers { Customer }
 import ./drums { Drum, Face }
-import ./reading { Reading, can_say, is_best_reading, read_card }
-import ./routes { Saying, Source, follows_wiring, is_finished }
+import ./reading { Reading, can_say, is_best_reading, read_card, says_card, spoken }
+import ./routes { Saying, Source, follows_wiring, is_finished, is_route, spring, wire_after }
 import ./thoughts
 import ./voice
-import ./wiring { Lug, Wire, Wiring, as_found, as_made, same_wires }
+import ./wiring {
+  Lug, Wire, Wiring, all_lugs, as_found, as_made, lists_every_lug, makers_wire, same_wires,
+}
 
 pub type Event =
   | welcome

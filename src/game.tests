@@ -124,3 +124,20 @@ test "mending what troubles the machine always ends in a whole machine" (command
   expect game.served == 7 and game.events.has(:good_as_new)
   expect game.sayings(:gauge) == ["I FEEL LIKE A GOLDEN FIDDLE AT LAST"]
 }
+
+// The proof that any mess can be won gives commands to the game, and the tinkerer has to type them.
+test "every solder and cut can be typed" {
+  for lug in all_lugs {
+    name = match lug {
+      :lever(lever) => lever.name
+      :face(face) => face.name
+    }
+
+    expect parse("cut {name}") == :solder(lug, :loose)
+    expect parse("solder {name} bell") == :solder(lug, :bell)
+    for drum in Drum.all {
+      expect parse("solder {name} {drum.letter()}") == :solder(lug, :drum(drum))
+      expect parse("solder {name} {drum.title}") == :solder(lug, :drum(drum))
+    }
+  }
+}

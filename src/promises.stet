@@ -52,3 +52,42 @@ spec fn wire_before(changes: [(Lug, Wire)], lug: Lug, now: Wire) -> Wire {
   (changed, was) = changes.last() else return now
   wire_before(changes[..changes.size - 1], lug, if changed == lug { was } else { now })
 }
+
+// Whatever the mess, soldering each wire as its maker did restores every card and serves everyone.
+pub fn any_mess_can_be_won(take game: Game) -> Bool {
+  claim result
+  claim terminates
+
+  // Customers leave when a wire moves, and this makes sure that one will.
+  game.play(:solder(:lever(:crank), :loose))
+  for at, lug in all_lugs {
+    invariant every done in all_lugs[..at] { game.wiring.wire(done) == makers_wire(done) }
+    invariant game.wiring.wire(:lever(:crank)) == :loose or is_settled(game)
+
+    game.play(:solder(lug, makers_wire(lug)))
+  }
+
+  proof lists_every_lug()
+  prove every customer: Customer {
+    if customer.words() returns words { can_say(game.wiring, words) }
+  } by {
+    makers_wires_say_card(game.wiring, customer)
+  }
+
+  are_all_restored = Customer.all.all(customer => is_restored(game.wiring, customer))
+  prove are_all_restored
+  prove restores_cards(game.wiring, game.served + 1)
+  prove game.wiring.wire(:lever(:crank)) != :loose
+  are_all_restored and game.served == Customer.all.size
+}
+
+proof fn makers_wires_say_card(wiring: Wiring, customer: Customer) {
+  require every lug: Lug { wiring.wire(lug) == makers_wire(lug) }
+
+  claim says_card(wiring, customer.printed_by, customer.words())
+
+  prove spoken(customer.printed_by) == customer.words()
+  prove is_route(wiring, :drum(:anchor), customer.printed_by) by { cases customer }
+  prove wire_after(wiring, :drum(:anchor), customer.printed_by) == :bell by { cases customer }
+  prove customer.printed_by.size <= spring by { cases customer }
+}

@@ -44,6 +44,10 @@ pub proof fn same_wires(a: Wiring, b: Wiring) {
 pub const all_lugs: List<Lug> =
   Lever.all.map(lever => Lug.lever(lever)) + Face.all.map(face => Lug.face(face))
 
+pub proof fn lists_every_lug() {
+  claim every lug: Lug { all_lugs.has(lug) }
+}
+
 // Where the machine's maker ran each wire.
 pub table makers_wire(lug: Lug) -> Wire {
   :lever(:crank) => :drum(:anchor)
@@ -93,6 +97,8 @@ const damage: List<(Face, Wire)> = [
 ]
 
 pub fn as_made() -> Wiring {
+  claim every lug: Lug { result.wire(lug) == makers_wire(lug) }
+
   var wiring = Wiring { levers: [Wire.loose; Lever.all.size], faces: [Wire.loose; Face.all.size] }
   for lug in all_lugs { wiring.connect(lug, makers_wire(lug)) }
   wiring
