@@ -53,6 +53,9 @@ fn is_restored(wiring: Wiring, customer: Customer) -> Bool {
 }
 
 pub fn Game.new(seed: Int) -> Game {
+  claim never panics except ["deep recursion"]
+  claim terminates
+
   var game = Game { wiring: as_found(), events: [:welcome], rng: random.new(seed) }
   game.admit(Customer.all[0])
   game.say(:lever(:gauge))
@@ -91,6 +94,8 @@ pub fn Game.play(edit self, command: Command) {
   claim if moves_wire(old self, command) { is_settled(self) } else { @served == old @served }
   claim @served >= old @served
 
+  // The only recursion is the search for a card, which goes no deeper than one winding.
+  claim never panics except ["deep recursion"]
   claim terminates
 
   @events.clear()

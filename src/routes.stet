@@ -5,6 +5,9 @@ import ./wiring { Wire, Wiring }
 // One winding of the spring turns this many phrases, which is what ends a loop.
 pub const spring = 12
 
+// The other claims take their limit from `spring`, so they would allow a spring of any length.
+claim spring == 12
+
 // A saying starts at a lever, or wherever the tinkerer holds the test lead.
 pub type Source = lever(Lever) | test_lead(Drum)
 

@@ -44,6 +44,9 @@ const help = """
 
 // The lines for the latest turn, with a blank line after each event.
 pub fn turn_lines(game: Game) -> List<Text> {
+  claim never panics
+  claim terminates
+
   game.events.flat_map(event => event_lines(game, event) + [""])
 }
 
