@@ -1,5 +1,6 @@
 import random
 import ./drums { words_of }
+import ./model
 import ./voice
 import ./wiring { Lug, as_found, as_made }
 
@@ -50,4 +51,21 @@ test "whatever the crank can say is found again" (changes: List<(Lug, Wire)>, se
   reading = read_card(wiring, card)
   expect reading.reached == card.size
   if saying.end == :bell { expect reading.is_restored }
+}
+
+// The words are a walk on the wires before the last changes, so they often nearly fit.
+test "a reading agrees with a plain search" (
+  changes: List<(Lug, Wire)>,
+  picks: List<u8>,
+  last_changes: List<(Lug, Wire)>,
+  last_word: Face,
+) {
+  var wiring = as_made()
+  for (lug, wire) in changes { wiring.connect(lug, wire) }
+  card = "{model.walk(model.wires_of(wiring), picks)} {each("", last_word.text)}".trim()
+  for (lug, wire) in last_changes { wiring.connect(lug, wire) }
+  if card.is_empty() { return }  // No card is blank, and `ask` refuses a blank one.
+  reading = reading_of(wiring, card)
+  expect model.verdict(model.wires_of(wiring), card)
+    == model.Verdict { reached: reading.reached, is_restored: reading.is_restored }
 }
