@@ -35,6 +35,13 @@ test "a solder that changes nothing leaves nothing to undo" {
   expect game.events == [:nothing_to_undo]
 }
 
+// Their claims are only about calls that return.
+test "the promises return, in a real game" (before: List<Command>, after: List<Command>) {
+  var game = Game.new(1)
+  for command in before { game.play(command) }
+  expect undo_takes_back(game, after) and any_mess_can_be_won(game)
+}
+
 test "enough undos put every wire back" (commands: List<Command>) {
   var game = Game.new(1)
   for command in commands { game.play(command) }

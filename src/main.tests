@@ -1,5 +1,11 @@
 // These tests run the real main on a simulated machine.
 import server/scenarios { becomes_true, run_command, start_command }
+import ./customers { Customer }
+import ./drums { Drum, Face }
+import ./model { letter, lug_text, wire_text }
+import ./player { Player }
+import ./routes { Source }
+import ./wiring { Lug, Wire, all_lugs, makers_wire }
 
 fn with_tool(scene: fn()) { scenarios.run(main, autostart: false, scene) }
 
@@ -84,4 +90,90 @@ test "the machine tries the tinkerer's own words" with scenarios {
     ("ask \u{1b}[2j", "Still to say: \u{fffd}[2J\n"),
   )
   with_tool(() => { expect sitting(input).contains(expected) })
+}
+
+// Solders at random would seldom touch a card, so `meddle` and `mend` pick a wire on a card's
+// route.
+type Step =
+  | listen(Source)
+  | drums
+  | probe_drum(Drum)
+  | probe_lug(Lug)
+  | solder(Lug, Wire)
+  | meddle(Customer, place: u8, Wire)
+  | mend
+  | undo
+  | cards
+  | ask(picks: List<u8>, last_word: Face?)
+
+fn solder_line(lug: Lug, wire: Wire) -> Text {
+  if wire is :loose { "cut {lug_text(lug)}" } else { "solder {lug_text(lug)} {wire_text(wire)}" }
+}
+
+fn line_for(step: Step, wires: model.Wires) -> Text {
+  match step {
+    :listen(:lever(lever)) => "listen {lever.name}"
+    :listen(:test_lead(drum)) => "listen {letter(drum)}"
+    :drums => "drums"
+    :probe_drum(drum) => "probe {letter(drum)}"
+    :probe_lug(lug) => "probe {lug_text(lug)}"
+    :solder(lug, wire) => solder_line(lug, wire)
+    :meddle(customer, place, wire) =>
+      solder_line(:face(customer.printed_by[Int(place) % customer.printed_by.size]), wire)
+    :mend => {
+      on_cards = Customer.all.flat_map(customer => customer.printed_by.map(face => Lug.face(face)))
+      lugs = [Lug.lever(:crank)] + on_cards + all_lugs
+      lug = lugs.first_where(lug => wires[lug_text(lug)] != wire_text(makers_wire(lug)))
+        else lugs[0]
+      solder_line(lug, makers_wire(lug))
+    }
+    :undo => "undo"
+    :cards => "cards"
+    :ask(picks, last_word) => {
+      words = "{model.walk(wires, picks)} {last_word?.text else ""}".trim()
+      "ask {if words.is_empty() { "RAIN" } else { words }}"
+    }
+  }
+}
+
+// Types each step into the real program, and has the player check the answer.
+fn checked_sitting(steps: [Step], seed: u8) -> Player {
+  process = start_command("--seed {seed}")
+  expect becomes_true(1s, () => not process.stdout().is_empty())
+  var player = Player(process.stdout())
+  for at in 0..=steps.size {
+    line = if steps.get(at) is some(step) { line_for(step, player.wires) } else { "quit" }
+    seen = process.stdout().size
+    process.type_text("{line}\n")
+    expect becomes_true(1s, () => process.stdout().size > seen)
+    player.expect_answer(line, process.stdout()[seen..])
+  }
+
+  expect process.wait_for_exit(1s) == 0
+  player
+}
+
+// The machine is found with 19 faults, so a sitting can start at any stage of the game.
+type HeadStart = Int where 0 <= it <= 19
+
+test "every printed line agrees with the wires" (mended: HeadStart, steps: List<Step>, seed: u8)
+    with scenarios {
+  with_tool(() => {
+    _ = checked_sitting(List.filled(mended, Step.mend) + steps, seed)
+  })
+}
+
+test "so does a whole game, with every card spoiled at the end and the work undone" with scenarios {
+  steps = List.filled(19, Step.mend)
+    + [:cards, :solder(:lever(:crank), :loose), :cards, :drums]
+    + List.filled(21, Step.undo)
+  with_tool(() => {
+    player = checked_sitting(steps, seed: 1)
+    expect player.served == 7 and player.past.is_empty()
+  })
+}
+
+test "so does a try at a thousand words" with scenarios {
+  steps = List.filled(5, Step.mend) + [:ask(List.filled(997, u8(0)), :i1)]
+  with_tool(() => { _ = checked_sitting(steps, seed: 0) })
 }

@@ -1,0 +1,231 @@
+// A player who keeps their own picture of the wires, and holds every printed line to it.
+import ./customers { Customer, arrival, parting }
+import ./drums { Drum }
+import ./model { Wires, labels_on, letter, phrase, verdict, winding, wires_of, word_count }
+import ./printout { Printout, Speech, single_spaced }
+import ./wiring { as_found, as_made }
+
+// `past` is all of the wires before each change, and `shown` each card's latest route and its end.
+pub data Player {
+  wires: Wires,
+  past: List<Wires> = [],
+  served: Int = 0,
+  heard: Set<Text> = Set(),
+  shown: Map<Customer, (Speech, Text)> = Map(),
+}
+
+pub fn Player.new(opening: Str) -> Player {
+  var player = Player { wires: wires_of(as_found()) }, out = Printout(opening)
+  expect out.prose() == "RESOLDER THE FORTUNE MACHINE"
+  expect out.prose().starts_with("Madame Voltana") and out.prose().starts_with("The lettering")
+  player.expect_arrival(edit out, :odell)
+  player.expect_saying(edit out, "gauge")
+  expect out.prose().starts_with("Type listen") and out.is_done()
+  player
+}
+
+// Expects all that is printed in answer to a line, and nothing more.
+pub fn Player.expect_answer(edit self, line: Str, printed: Str) {
+  var out = Printout(printed)
+  match line.words().list() {
+    ["listen", source] => @expect_saying(edit out, source)
+    ["drums"] => {
+      listed = Drum.all.map(drum => {
+        entries = labels_on(letter(drum)).map(label => @entry(label))
+        "{place(letter(drum))} {entries.join(" ")}"
+      })
+
+      expect out.prose() == listed.join(" ")
+    }
+    ["probe", name] => {
+      probes = if @wires.has(name) {
+        [@probe(name)]
+      } else {
+        [place(name)] + labels_on(name).map(label => @probe(label))
+      }
+
+      expect out.lines().map(row => single_spaced(row)) == probes
+    }
+    ["solder", lug, wire] => @expect_solder(edit out, lug, wire)
+    ["cut", lug] => @expect_solder(edit out, lug, "loose")
+    ["undo"] => match @past.pop() {
+      some(wires) => @expect_change(edit out, wires)
+      none => {
+        expect out.prose() == "There's no work of yours to take back."
+      }
+    }
+    ["cards"] => for customer in @shop() { @expect_card(edit out, customer) }
+    ["ask", ..] => {
+      words = line.trim_prefix("ask ")
+      speech = @expect_reading(edit out, words)
+      expect speech.heading == match @progress(words) {
+        some(progress) => "She gets through {progress}."
+        none => "She can say that."
+      }
+    }
+    ["quit"] => {
+      @expect_saying(edit out, "bow")
+      expect out.prose().contains("dust sheet")
+    }
+    else => panic("the player doesn't know the command {line}")
+  }
+
+  expect out.is_done()
+}
+
+fn Player.shop(self) -> List<Customer> { Customer.all.filter(customer => Int(customer) <= @served) }
+
+fn Player.is_restored(self, customer: Customer) -> Bool {
+  verdict(@wires, customer.card()).is_restored
+}
+
+fn place(wire: Str) -> Text {
+  drum = Drum.all.first_where(drum => letter(drum) == wire) else {
+    return if wire == "bell" { "the bell" } else { "loose" }
+  }
+
+  "{wire}, the {drum.title}"
+}
+
+fn course(wire: Str) -> Text {
+  if wire == "loose" { "hangs loose" } else { "runs to {place(wire)}" }
+}
+
+fn lug_name(lug: Str) -> Text {
+  if model.phrases.has(lug) { lug } else { "the {lug}" }
+}
+
+fn Player.entry(self, label: Str) -> Text {
+  if @heard.has(label) { return "{label} {phrase(label)}" }
+  "{label} {phrase(label).char_list().map(c => if c == ' ' { " " } else { "." }).join("")}"
+}
+
+fn Player.probe(self, lug: Str) -> Text {
+  "{if model.phrases.has(lug) { @entry(lug) } else { lug_name(lug) }} -> {place(@wires[lug])}"
+}
+
+// Expects the speech to follow the wires to the sound that it ends in, and returns its last wire.
+fn Player.expect_route(edit self, speech: Speech, first: Str) -> Text {
+  end = speech.end(@wires, first) else panic("{speech.words()} doesn't follow the wires")
+  expect speech.labels.size <= winding
+  expect speech.sound == match end {
+    "bell" => "*ding*"
+    "loose" => "*fzzt*"
+    _ if speech.labels.size == winding => "*the spring runs down*"
+    else => "*clunk*"
+  }
+
+  @heard.extend(speech.labels)
+  end
+}
+
+fn Player.expect_saying(edit self, edit out: Printout, source: Str) {
+  speech = out.speech()
+  expect speech.heading == match source {
+    "crank" => "You turn the crank."
+    "gauge" => "Her gauge quivers."
+    "bow" => "She creaks into a bow."
+    else => "You hold the test lead to {place(source)}."
+  }
+
+  // Only a try at a card can get stuck.
+  expect speech.sound != "*clunk*" and speech.remark == ""
+  _ = @expect_route(speech, @wires.get(source) else source)
+}
+
+// This is none if the machine can say the words.
+fn Player.progress(self, words: Str) -> Text? {
+  best = verdict(@wires, words)
+  if best.is_restored { return none }
+  count = word_count(words)
+  "{best.reached} of {count.with_commas()} {if count == 1 { "word" } else { "words" }}"
+}
+
+// Expects a try at the words that gets as far as any can, and says truly what stops it.
+fn Player.expect_reading(edit self, edit out: Printout, words: Str) -> Speech {
+  speech = out.speech()
+  end = @expect_route(speech, @wires["crank"])
+  best = verdict(@wires, words)
+  expect speech.words() == words.words().list()[..best.reached].join(" ")
+  left = words.words().list()[best.reached..].join(" ")
+  expect (left == "" and end == "bell") == best.is_restored
+  why = match speech.sound[..] {
+    _ if best.is_restored => ""
+    "*the spring runs down*" => "One winding only turns 12 phrases."
+    _ if left == "" => "She has every word, but it isn't a fortune until the bell rings."
+    "*ding*" => "The bell rings too soon."
+    "*fzzt*" => "The current goes nowhere."
+    else => "The next drum has nothing that fits."
+  }
+
+  expect speech.remark == if left == "" { why } else { "{why} Still to say: {left}" }
+  speech
+}
+
+fn heading(customer: Customer) -> Text { "Card {Int(customer) + 1}, for {customer.title}: " }
+
+fn Player.expect_card(edit self, edit out: Printout, customer: Customer) {
+  speech = @expect_reading(edit out, customer.card())
+  expect speech.heading == heading(customer) + (@progress(customer.card()) else "RESTORED")
+  @shown[customer] =
+    (speech, speech.end(@wires, @wires["crank"]) else panic("it was just followed"))
+}
+
+fn Player.expect_arrival(edit self, edit out: Printout, customer: Customer) {
+  expect out.prose() == arrival(customer)
+  printed = out.lines().filter_map(row => row.strip_prefix("    :")?.strip_suffix(":"))
+  expect single_spaced(printed.join(" ")) == "{customer.card()} Madame Voltana, {customer.year}"
+  @expect_card(edit out, customer)
+}
+
+fn Player.expect_solder(edit self, edit out: Printout, lug: Str, wire: Str) {
+  if @wires[lug] == wire {
+    expect out.prose() == "The wire from {lug_name(lug)} already {course(wire)}."
+    return
+  }
+
+  @past.push(@wires)
+  var wires = copy @wires
+  wires[lug] = wire
+  @expect_change(edit out, wires)
+}
+
+fn Player.expect_change(edit self, edit out: Printout, wires: Wires) {
+  before = replace(edit @wires, wires)
+  [lug] = wires.keys().filter(lug => wires[lug] != before[lug]) else panic("one wire moves")
+  expect out.prose()
+    == "A curl of smoke. The wire from {lug_name(lug)} now {course(wires[lug])}. (Before: {place(before[lug])}.)"
+
+  for customer in @shop() { @expect_news(edit out, customer, before) }
+  while @served < Customer.all.size and @shop().all(customer => @is_restored(customer)) {
+    expect out.prose() == parting(Customer.all[@served])
+    @served += 1
+    @expect_saying(edit out, "bow")
+    if Customer.all.get(@served) is some(next) {
+      @expect_arrival(edit out, next)
+    } else {
+      expect out.prose() == "EVERY CARD IS RESTORED" and out.prose().starts_with("They hang")
+    }
+  }
+
+  if wires == wires_of(as_made()) { expect out.prose().ends_with("where her maker left it.") }
+  @expect_saying(edit out, "gauge")
+}
+
+// A card is read out again just when what the player last saw of it needs correcting.
+fn Player.expect_news(edit self, edit out: Printout, customer: Customer, before: Wires) {
+  was = verdict(before, customer.card())
+  now = verdict(@wires, customer.card())
+  if was.is_restored and now.is_restored { return }
+  if was.is_restored {
+    expect out.prose().contains("spoiled the card of {customer.title},")
+  }
+
+  (seen, end) = copy @shown[customer]
+  if out.is_at(heading(customer)) {
+    @expect_card(edit out, customer)
+    expect was != now or @shown[customer].0.labels != seen.labels or @shown[customer].1 != end
+  } else {
+    expect was == now and seen.end(@wires, @wires["crank"]) == end
+  }
+}
