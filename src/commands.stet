@@ -1,4 +1,5 @@
 // Reads what the tinkerer types.
+import unicode
 import ./drums { Drum, Face, Lever, words_of }
 import ./routes { Source }
 import ./wiring { Lug, Wire }
@@ -58,11 +59,13 @@ fn solder(from: Str, to: Str) -> Command {
   :solder(lug, :drum(drum))
 }
 
-const punctuation = ascii_set(".,;:!?\"")
+fn is_punctuation(c: Char) -> Bool { unicode.category(c).label.starts_with("P") }
 
 // The drums have only capitals, and no punctuation around their words.
 fn ask(typed: [Text]) -> Command {
-  words = typed.map(word => word.trim_chars(punctuation).upper_ascii()).filter(word => word != "")
+  words = typed
+    .map(word => unicode.trim_where(word, is_punctuation).upper_ascii())
+    .filter(word => word != "")
   if words.is_empty() { fail Mistake.bad_ask }
   :ask(words)
 }
@@ -99,3 +102,10 @@ expect parse("solder b6 c") fails Mistake.no_such_lug
 expect parse("solder b1 c1") fails Mistake.no_such_end
 expect parse("ask \"Soon, the mayor's goat !\"") == :ask(["SOON", "THE", "MAYOR'S", "GOAT"])
 expect parse("ask ?") fails Mistake.bad_ask
+expect parse("ask 'soon' - (the mayor's) “goat”…") == :ask(["SOON", "THE", "MAYOR'S", "GOAT"])
+expect parse("ask soon $5") == :ask(["SOON", "$5"])
+
+test "every phrase can be asked for" {
+  face = each(Face.all)
+  expect parse("ask {face.text.lower_ascii()}") == :ask(face.words())
+}
