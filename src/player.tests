@@ -130,7 +130,43 @@ fn Player.expect_saying(edit self, edit out: Printout, source: Str) {
 
   // Only a try at a card can get stuck.
   expect speech.sound != "*clunk*" and speech.remark == ""
+  if source == "gauge" {
+    @expect_complaint(speech)
+  } else if source != "bow" {
+    // With nothing that it means to say, each drum spins, and favors what hasn't been heard.
+    for label in speech.labels {
+      is_drum_known = labels_on(label.first_bytes(1)).all(other => @heard.has(other))
+      expect is_drum_known or not @heard.has(label)
+    }
+  }
+
   _ = @expect_route(speech, @wires.get(source) else source)
+}
+
+// If the wires reach the Goat, it names the kind of fault, and if they reach the Inkwell, its drum.
+fn Player.expect_complaint(self, speech: Speech) {
+  made = wires_of(as_made())
+  suspects = @shop()
+    .filter(customer => not @is_restored(customer))
+    .flat_map(customer => [copy "crank"] + customer.printed_by.map(face => face.name.upper_ascii()))
+  (kind, name) = match (suspects + made.keys()).first_where(lug => @wires[lug] != made[lug]) {
+    some(lug) => {
+      seat = if model.phrases.has(lug) { lug.first_bytes(1) } else { made[lug][..] }
+      (complaint(@wires[lug], seat), place(seat).words().list()[2].upper_ascii())
+    }
+    none => ("I FEEL LIKE", "FIDDLE")
+  }
+
+  for (drum, expected) in [("G", kind), ("I", name[..])] {
+    if speech.labels.first_where(label => label.starts_with(drum)) is some(label) {
+      expect phrase(label) == expected
+    }
+  }
+}
+
+fn complaint(wire: Str, seat: Str) -> Str {
+  if wire == "loose" { return "SOMETHING IS LOOSE IN" }
+  if wire == seat { "I GO ROUND AND ROUND IN" } else { "THE WIRES ARE CROSSED IN" }
 }
 
 // This is none if the machine can say the words.
