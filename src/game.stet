@@ -159,16 +159,23 @@ fn Game.serve_customers(edit self) {
   claim reports_customers(@events, old @served, @served) and keeps_news(old @events, @events)
 
   while Customer.all.get(@served) is some(customer) {
-    invariant @served >= old @served
+    // Those who have left so far have been reported, after the news of the cards.
+    invariant @served >= old @served and keeps_news(old @events, @events)
     invariant reports_customers(@events, old @served, @served)
-    invariant keeps_news(old @events, @events)
     decreases Customer.all.size - @served
 
     if not @customers().all(present => is_restored(@wiring, present)) { return }
+    spec earlier = @events
     @events.push(:satisfied(customer))
     @served += 1
     @say(:lever(:bow))
     if Customer.all.get(@served) is some(next) { @admit(next) } else { @events.push(:all_restored) }
+
+    // Without these steps, the proof is found only by a long search.
+    proof {
+      one_more_served(earlier, @events[earlier.size..], old @served, customer)
+      prove @events == earlier + @events[earlier.size..]
+    }
   }
 }
 

@@ -10,6 +10,7 @@ pub fn undo_takes_back(take game: Game, commands: [Command]) -> Bool {
   start = game.wiring
   kept = game.earlier_wires.size
   for command in commands {
+    // The way back to the start is never lost.
     invariant unwinds_to(game, kept, start)
 
     // An undo of older work would go back past the start.
@@ -19,7 +20,6 @@ pub fn undo_takes_back(take game: Game, commands: [Command]) -> Bool {
   }
 
   while game.earlier_wires.size > kept {
-    invariant unwinds_to(game, kept, start)
     decreases game.earlier_wires.size
 
     play_on(edit game, :undo, kept, start)
@@ -30,6 +30,7 @@ pub fn undo_takes_back(take game: Game, commands: [Command]) -> Bool {
   game.wiring == start
 }
 
+// One turn of the above, so that its proof needs only the claims of `play`.
 fn play_on(edit game: Game, command: Command, kept: Size, start: Wiring) {
   proved require unwinds_to(game, kept, start)
   proved require command is not :undo or game.earlier_wires.size > kept
@@ -61,6 +62,7 @@ pub fn any_mess_can_be_won(take game: Game) -> Bool {
   // Customers leave when a wire moves, and this makes sure that one will.
   game.play(:solder(:lever(:crank), :loose))
   for at, lug in all_lugs {
+    // Each lug so far is mended, and once the crank has moved, nobody is waiting needlessly.
     invariant every done in all_lugs[..at] { game.wiring.wire(done) == makers_wire(done) }
     invariant game.wiring.wire(:lever(:crank)) == :loose or is_settled(game)
 
@@ -76,8 +78,6 @@ pub fn any_mess_can_be_won(take game: Game) -> Bool {
 
   are_all_restored = Customer.all.all(customer => is_restored(game.wiring, customer))
   prove are_all_restored
-  prove restores_cards(game.wiring, game.served + 1)
-  prove game.wiring.wire(:lever(:crank)) != :loose
   are_all_restored and game.served == Customer.all.size
 }
 

@@ -133,3 +133,16 @@ spec fn keeps_news(earlier: [Event], later: [Event]) -> Bool {
   earlier.is_prefix_of(later)
     and every event in later[earlier.size..] { event is not :spoiled(_) | :good_as_new }
 }
+
+// `added` is the events of one customer's leaving, and of what follows it.
+proof fn one_more_served(earlier: [Event], added: [Event], were_served: Int, customer: Customer) {
+  require were_served <= Int(customer) and reports_customers(earlier, were_served, Int(customer))
+  require added.size >= 3 and added[0] == :satisfied(customer)
+  require is_saying_from(added[1], :lever(:bow))
+  require match Customer.all.get(Int(customer) + 1) {
+    some(next) => added.size == 4 and added[2] == :arrived(next) and is_reading_of(added[3], next)
+    none => added.size == 3 and added[2] == :all_restored
+  }
+
+  claim reports_customers(earlier + added, were_served, Int(customer) + 1)
+}
