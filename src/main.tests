@@ -92,6 +92,14 @@ test "the machine tries the tinkerer's own words" with scenarios {
   with_tool(() => { expect sitting(input).contains(expected) })
 }
 
+test "words that just fit one winding are told that they lack the bell" with scenarios {
+  ask = "ask never trust {"very ".repeat(9)}tall stranger"
+  with_tool(() => {
+    expect sitting("solder d1 d\nsolder e1 bell\n{ask}").contains("She can say that.")
+    expect sitting("solder d1 d\n{ask}").contains("it isn't a fortune until the bell rings")
+  })
+}
+
 // Solders at random would seldom touch a card, so `meddle` and `mend` pick a wire on a card's
 // route.
 type Step =
