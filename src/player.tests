@@ -187,8 +187,8 @@ fn Player.expect_reading(edit self, edit out: Printout, words: Str) -> Speech {
   expect (left == "" and end == "bell") == best.is_restored
   why = match speech.sound[..] {
     _ if best.is_restored => ""
-    "*the spring runs down*" => "One winding only turns 12 phrases."
     _ if left == "" => "She has every word, but it isn't a fortune until the bell rings."
+    "*the spring runs down*" => "One winding only turns 12 phrases."
     "*ding*" => "The bell rings too soon."
     "*fzzt*" => "The current goes nowhere."
     else => "The next drum has nothing that fits."

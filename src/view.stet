@@ -108,8 +108,8 @@ fn shortfall(reading: Reading, words: [Text]) -> List<Text> {
   is_stuck = saying.end is :drum(_) and saying.route.size < spring
   left = printf.replace_control_chars(words[reading.reached..].join(" "))
   why = match saying.end {
-    :drum(_) if not is_stuck => "One winding only turns {spring} phrases."
     _ if left.is_empty() => "She has every word, but it isn't a fortune until the bell rings."
+    :drum(_) if not is_stuck => "One winding only turns {spring} phrases."
     :drum(_) => "The next drum has nothing that fits."
     :bell => "The bell rings too soon."
     :loose => "The current goes nowhere."
