@@ -92,6 +92,17 @@ test "the machine tries the tinkerer's own words" with scenarios {
   with_tool(() => { expect sitting(input).contains(expected) })
 }
 
+test "she can say the words, however they were typeset" with scenarios {
+  input = each(
+    "solder c4 i\nask When the lamps are lit you will dance with the mayor’s goat by the sea",
+    "ask soon—you will find a tall friend",
+    "ask soon...you will find a tall friend",
+    "ask soon you will find a long-lost friend",
+    "ask soon\u{a0}you will find a tall friend",
+  )
+  with_tool(() => { expect sitting(input).contains("She can say that.") })
+}
+
 test "words that just fit one winding are told that they lack the bell" with scenarios {
   ask = "ask never trust {"very ".repeat(9)}tall stranger"
   with_tool(() => {
