@@ -1,0 +1,40 @@
+// What a keyboard, a phone or a pasted page may put between words, and inside one.
+const gaps = " \t\u{a0}\u{2009}\u{3000}.,;:!?…-–—/\"“”«»()[]*_"
+const quotes = "'‘’"
+const invisible = "\u{ad}\u{200b}\u{200e}\u{2060}"
+
+// How one word is set, and what comes after it.
+data Typesetting {
+  is_lower: Bool,
+  is_quoted: Bool,
+  quote: u8,
+  hidden: u8?,
+  gap: u8,
+  more_gaps: List<u8>,
+}
+
+fn pick(marks: Str, at: u8) -> Text { "{marks.char_list()[Int(at) % marks.char_count()]}" }
+
+fn Typesetting.set(self, word: Text) -> Text {
+  quote = pick(quotes, @quote)
+  hidden = @hidden.map(at => pick(invisible, at)) else ""
+  letters = (if @is_lower { word.lower_ascii() } else { word }).replace("'", quote) + hidden
+  gap = ([@gap] + @more_gaps).map(at => pick(gaps, at)).join("")
+  if @is_quoted { "{quote}{letters}{quote}{gap}" } else { "{letters}{gap}" }
+}
+
+test "an ask gives the same words however they are typeset" (
+  next: Face,
+  settings: [Typesetting; 4],
+) {
+  for face in Face.all {
+    words = face.words() + next.words()
+    typed = List.filled_by(words.size, at => settings[at % settings.size].set(words[at]))
+    expect parse("ask {typed.join("")}") == :ask(words)
+  }
+}
+
+test "any kind of space parts the words of a command" {
+  space = each(gaps.char_list().filter(c => c.is_space()))
+  expect parse("{space}solder{space}b1{space}c{space}") == :solder(:face(:b1), :drum(:crown))
+}
