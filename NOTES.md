@@ -20,6 +20,7 @@
 - The machine chooses which face a drum shows, but only the wires choose the next drum. If a drum has nothing that it meant to say, the drum spins, and favors phrases that you haven't heard.
 - It complains of the first wire that differs from its maker's along an unrestored card's original route, or else anywhere. So it may call a wire crossed even though your cards are content with it. It feels a lever's fault in the drum that the lever should start.
 - A phrase is shown as dots until it has been heard.
-- Commands ignore case, a drum's name does for its letter, and `l`, `d`, `p`, `s`, `u` and `c` are short for listen, drums, probe, solder, undo and cards. `ask` ignores punctuation around words.
+- Commands ignore case, a drum's name does for its letter, and `l`, `d`, `p`, `s`, `u` and `c` are short for listen, drums, probe, solder, undo and cards.
+- `ask` takes any punctuation as a gap between words, so `long-lost` is two, but it keeps an apostrophe inside a word, whether straight or curly. It ignores invisible marks, such as a soft hyphen.
 - Undo takes back wires, but not customers or what you've heard.
 - The end of the input is a quit.

@@ -1,6 +1,6 @@
 // Reads what the tinkerer types.
 import unicode
-import ./drums { Drum, Face, Lever, words_of }
+import ./drums { Drum, Face, Lever }
 import ./routes { Source }
 import ./wiring { Lug, Wire }
 
@@ -28,9 +28,10 @@ pub table Mistake | advice: Str {
 }
 
 pub fn parse(line: Str) -> Command {
-  words = words_of(line.lower_ascii())
+  lowered = line.lower_ascii()
+  words = unicode.words(lowered)
   verb = words.first() else fail Mistake.unknown_command
-  match (verb[..], words[1..]) {
+  match (verb, words[1..]) {
     ("listen" | "l", []) => :listen(:lever(:crank))
     ("listen" | "l", [name]) => :listen(source_named(name) else fail Mistake.bad_listen)
     ("listen" | "l", _) => fail Mistake.bad_listen
@@ -59,12 +60,26 @@ fn solder(from: Str, to: Str) -> Command {
   :solder(lug, :drum(drum))
 }
 
-fn is_punctuation(c: Char) -> Bool { unicode.category(c).label.starts_with("P") }
+fn parts_words(c: Char) -> Bool {
+  c.is_space() or (unicode.category(c).label.starts_with("P") and c != '\'')
+}
 
-// The drums have only capitals, and no punctuation around their words.
-fn ask(typed: [Text]) -> Command {
-  words = typed
-    .map(word => unicode.trim_where(word, is_punctuation).upper_ascii())
+// The drums have only capitals and straight apostrophes, and nothing that can't be seen.
+fn in_drum_lettering(typed: Str) -> Text {
+  var lettered = ""
+  for c in typed.chars {
+    if unicode.is_default_ignorable(c) { continue }
+    lettered.push_char(if c is '‘' | '’' { '\'' } else { unicode.upper_char(c) })
+  }
+
+  lettered
+}
+
+// An apostrophe at either end of a word is a quotation mark.
+fn ask(typed: [Str]) -> Command {
+  lettered = in_drum_lettering(typed.join(" "))
+  words = unicode.split_where(lettered, parts_words)
+    .map(word => copy word.trim_chars("'"))
     .filter(word => word != "")
   if words.is_empty() { fail Mistake.bad_ask }
   :ask(words)
@@ -104,6 +119,8 @@ expect parse("ask \"Soon, the mayor's goat !\"") == :ask(["SOON", "THE", "MAYOR'
 expect parse("ask ?") fails Mistake.bad_ask
 expect parse("ask 'soon' - (the mayor's) “goat”…") == :ask(["SOON", "THE", "MAYOR'S", "GOAT"])
 expect parse("ask soon $5") == :ask(["SOON", "$5"])
+expect parse("ask café") == :ask(["CAFÉ"])
+expect parse("ask ’ \u{200b}") fails Mistake.bad_ask
 
 test "every phrase can be asked for" {
   face = each(Face.all)

@@ -87,7 +87,7 @@ test "the machine tries the tinkerer's own words" with scenarios {
       "ask {"before the frost ".repeat(13)}",
       "One winding only turns 12 phrases. Still to say: BEFORE THE FROST\n",
     ),
-    ("ask \u{1b}[2j", "Still to say: \u{fffd}[2J\n"),
+    ("ask \u{1b}[2j", "Still to say: \u{fffd} 2J\n"),
   )
   with_tool(() => { expect sitting(input).contains(expected) })
 }
