@@ -38,3 +38,17 @@ test "any kind of space parts the words of a command" {
   space = each(gaps.char_list().filter(c => c.is_space()))
   expect parse("{space}solder{space}b1{space}c{space}") == :solder(:face(:b1), :drum(:crown))
 }
+
+test "each command has its long name and its short ones" {
+  (lines, command) = each(
+    ("listen; l; crank", Command.listen(:lever(:crank))),
+    ("drums; d", Command.drums),
+    ("probe bow; p bow", Command.probe_lug(:lever(:bow))),
+    ("solder a1 b; s a1 b", Command.solder(:face(:a1), :drum(:boot))),
+    ("undo; u", Command.undo),
+    ("cards; card; c", Command.cards),
+    ("help; ?; help solder", Command.help),
+    ("quit; exit", Command.quit),
+  )
+  for line in lines.split(';') { expect parse(line) == command }
+}

@@ -37,6 +37,7 @@ END
 expect_text 'EVERY CARD IS RESTORED'
 expect_text '| I FEEL LIKE  A   GOLDEN  FIDDLE  AT LAST  *ding*'
 expect_text '| THANK YOU  MY  VERY  VERY  VERY  PATIENT  FRIEND  *ding*'
+expect_text 'take back your last solder or cut'
 if grep '.\{81\}' out; then echo 'those lines are too wide for a terminal'; exit 1; fi
 
 # A million words round a loop.
@@ -47,6 +48,12 @@ expect_text 'She gets through 36 of 1'
 { yes 'solder b1 c
 cut b1' | head -n 10000; yes undo | head -n 10001; } | "$PROGRAM" > out
 [ "$(grep -c 'no work of yours' out)" = 1 ]
+
+# Input that can't be read is an error, and not a quit.
+code=0
+"$PROGRAM" < . > out 2>&1 || code=$?
+[ "$code" = 2 ]
+expect_text 'standard input'
 
 "$PROGRAM" --help > out
 expect_text usage
