@@ -110,6 +110,25 @@ test "its thanks come through whatever wires it has left" {
   expect game.sayings(:bow) == [""]
 }
 
+test "with its Heart mended, its thanks grow fonder with each customer" {
+  var game = Game.new(1), thanks = List<Text>()
+  game.enter("solder h1 c; solder h3 c")
+  for repair in repairs {
+    game.enter(repair)
+    thanks.append(game.sayings(:bow))
+  }
+
+  expect thanks == [
+    "THANK YOU MY TALL STRANGER IN A HAT",
+    "BLESS YOU MY PATIENT STRANGER AT LAST",
+    "THANK YOU MY PATIENT FRIEND",
+    "YOU HAVE MENDED MY POOR HEART AT LAST",
+    "BLESS YOU MY VERY PATIENT FRIEND",
+    "YOU HAVE MENDED MY VERY RUSTY HEART AT LAST",
+    "THANK YOU MY VERY VERY VERY PATIENT FRIEND",
+  ]
+}
+
 test "it complains through the very wire that was just cut" {
   var game = Game.new(1)
   game.enter("cut c3")
