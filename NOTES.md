@@ -3,6 +3,9 @@
 ## Open questions
 - The brief doesn't say whether a repair outlasts a sitting. Nothing is saved, since a whole game takes about half an hour.
 - The brief doesn't say whether a restored card stays restored. Here it doesn't: a later solder that breaks its route takes it back.
+- Should a typed line have a length limit? The brief gives none, so there is none. Time and memory grow in step with the line: a 10 MB `ask` takes about 3 seconds and 500 MB, and its unsaid words are all printed back.
+- Should a phrase count as heard as soon as it's said? Here it counts once the saying ends, so a drum whose last unheard phrase is wired back to it repeats that phrase until the spring runs down. That shows up a faulty loop, but it can make the sound one on VERY look faulty too.
+- Should the narration change at the end? Here the finale says to mend whatever still hurts even if nothing does, and a card that's spoiled after it still warns that nobody will leave happy.
 
 ## Rules that must always hold
 1. Everything the machine says, whether a fortune, a complaint or its thanks, follows the wires as they are now.

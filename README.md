@@ -35,8 +35,8 @@ These hold for every wiring and every command. They're about the events of a tur
 - A card, or a fortune that you ask for, is restored just when some route from the crank to the bell gives exactly its words on one winding. Otherwise the route that's shown gets as far through the words as any does.
 - A command that moves no wire does what you asked and nothing else. `listen` starts where you said, `cards` reads each card in the shop in order, and `ask` tries the words that it was given.
 - When a wire moves, the turn names it and where it led before. It reports every card in the shop that was spoiled, and calls no other spoiled. It reads out each card whose verdict changed, and each unrestored one whose best route did, and ends with the gauge.
-- A customer leaves happy only while every card in the shop is restored, and after a wire moves, nobody is left waiting if they all are. Customers leave and arrive in their order, and each of those is reported. There's a bow for each who leaves, each new card is tried, and the finale comes just when the seventh leaves.
-- Only a solder, a cut or an undo moves a wire, and it moves just that one. Undoing all your work since any moment puts every wire back where it was then.
+- A customer leaves happy only while every card in the shop is restored, and after a wire moves, nobody is left waiting if they all are. No customer is skipped, and each who leaves or arrives is reported. There's a bow for each who leaves, each new card is tried, and the finale comes just when the seventh leaves.
+- Only a solder, a cut or an undo moves a wire, and it moves just that one. Undoing all your work since any moment puts every wire back where it was then, unless you've also undone older work, since there's no redo.
 - From any mess, cutting the crank's wire and then soldering every wire as its maker did restores all seven cards at once, and serves every customer.
 - No saying has more than 12 phrases. Working out a turn and putting it into words always end, however the wires loop. Neither crashes, unless memory or the stack runs out.
 
@@ -45,9 +45,10 @@ These hold for every wiring and every command. They're about the events of a tur
 - Reading your commands, including that every solder and cut can be typed.
 - Splitting phrases into words. The proofs take those words as given, and a test checks that they match the seven printed cards.
 - The printed lines. A test player types drawn sittings into the real program, from any stage of the game, and keeps its own picture of the wires (src/player.tests). It holds every saying, label, verdict, count of words, probe and piece of news to that picture, using a separate search of its own (src/model.tests).
+- The reason that's given when the machine can't finish a card.
 - What the opening turn shows, and that the news after a change comes in the right order, with nothing repeated or added.
-- That complaints name the right fault and drum, that mending what troubles the machine wins the game, and which phrases you've heard.
+- That complaints name the right fault and drum, that mending what troubles the machine wins the game, which thanks it means to give, and which phrases you've heard.
 
 ## What's checked at run time
 
-Only the depth of the stack in the search for a card, which goes no further than one winding.
+Only the depth of the stack in the search for a card, which goes no further than one winding. The build keeps a few other checks, but they're proved never to fail.

@@ -70,8 +70,8 @@ table makers_wire_from(face: Face) -> Wire {
   :e4 or :e5 or :f1 or :f2 or :f3 or :f5 or :h4 => :bell
 }
 
-// What the years have done to it. Each line is in the way of one card, in the order that the cards
-// arrive, apart from the last two.
+// What the years have done to it. The faults that are in the way of a card come first, in the
+// order that the cards arrive.
 const damage: List<(Face, Wire)> = [
   (:b1, :loose),
   (:a4, :drum(:duck)),
