@@ -1,51 +1,23 @@
-// The people who bring their cards back, in the order that they come.
-import ./drums { Face, words_of }
+// The people who bring their cards back.
+import ./drums { Face }
 
-// `printed_by` is the route that printed the card. Any route with the same words restores it.
-pub table Customer | title: Str          | year: Int | printed_by: [Face] {
-  odell            | "Mrs Odell"         | 1961      | [:a1, :b1, :c1, :d2, :e1, :f1]
-  pask             | "Mr Pask"           | 1974      | [:a4, :c1, :d3, :e5]
-  twins            | "the Bellamy twins" | 1983      | [:a2, :b2, :c2, :d1, :d1, :d4, :e3, :f5]
-  okafor           | "Captain Okafor"    | 1969      | [:a2, :b2, :c2, :d5, :i8, :f4, :b1, :c1, :d3, :e2, :f2]
-  thrupp           | "Alderman Thrupp"   | 1977      | [:a3, :b3, :c4, :i7, :f1]
-  lindqvist        | "Miss Lindqvist"    | 1956      | [:a1, :b4, :j1, :f2]
-  ada              | "Ada Voltan"        | 1948      | [:a3, :b4, :j2, :h4]
+// `words` is the card. `printed_by` is the route that printed it, and any route with the same words
+// restores it.
+pub data Customer {
+  title: Text,
+  year: Int,
+  arrival: Text,
+  parting: Text,
+  words: List<Text>,
+  printed_by: List<Face>,
 }
 
-pub fn Customer.number(self) -> Int { Int(self) + 1 }
+pub const queue_size = 7
 
-pub fn Customer.card(self) -> Text { @printed_by.map(face => face.text).join(" ") }
+// A sitting's customers, in the order that they come.
+pub type Queue = [Customer; queue_size]
+pub type Place = Int where 0 <= it < queue_size
 
-pub fn Customer.words(self) -> List<Text> { @printed_by.flat_map(face => face.words()) }
+pub const places: [Place; queue_size] = [0, 1, 2, 3, 4, 5, 6]
 
-pub table arrival(customer: Customer) -> Str {
-  :odell     => "Mrs Odell comes in out of the rain and takes a card from behind a photograph in her purse. \"He was five foot four,\" she says, \"but he was standing on the sea wall. Could it still say this?\""
-  :pask      => "Mr Pask lays down a card with a bite out of one corner. \"I laughed when I got this. That goat waited three years. I'd like to hear it again, and this time I'll listen.\""
-  :twins     => "Two women arrive in the same green hat. \"Adopted separately,\" says one. \"Same pier, same day, same card,\" says the other. \"We'd like both of the verys, please. One each.\""
-  :okafor    => "Captain Okafor unfolds a card that has been round Cape Horn twice. \"I'd sworn off the whole business. Then the mate asked me every Sunday for eleven years. He's parking the car.\""
-  :thrupp    => "Alderman Thrupp shuts the door and checks the window. \"This has been denied in council on four occasions. But it was the happiest night of my life, and I should like it confirmed.\""
-  :lindqvist => "Miss Lindqvist's card is soft as cloth. \"I got it the summer after the polio, in irons. The showman said it came off some old drum right at the back, and he'd never heard it before.\""
-  :ada       => "At closing time a very old woman is standing in the doorway. \"My father built her. The night I left for Canada we weren't speaking, and he sent me down the pier with a penny. I never did come back. Not until today.\""
-}
-
-pub table parting(customer: Customer) -> Str {
-  :odell     => "Mrs Odell moves her lips along with it. \"Fifty-one years we had,\" she says. She pins the card over your bench, and asks you to keep it true."
-  :pask      => "Mr Pask nods slowly, and rubs the back of his leg. He pins up his card as a warning to others."
-  :twins     => "\"Very,\" says one. \"Very,\" says the other. They pin up the card and leave, arguing about who had the hat first."
-  :okafor    => "\"At last,\" the Captain agrees. Outside, a man is waiting by the car, not minding at all. She pins up her card and goes to him."
-  :thrupp    => "\"Her name was Duchess,\" whispers the Alderman, \"and she led.\" He pins up his card face to the wall, and waltzes out."
-  :lindqvist => "\"Thirty years with the ballet,\" says Miss Lindqvist. She pins her card up higher than the others, on tiptoe, because she can."
-  :ada       => "Ada listens with her hand flat on the cabinet. \"He can't have known which fortune I'd get,\" she says. Then she looks at the little wire that runs to the Heart, and the phrase that no other card has ever had. \"Oh,\" she says. \"Oh, he did.\""
-}
-
-expect Customer.all.all(customer => customer.words() == words_of(customer.card()))
-
-expect Customer.all.map(customer => customer.card()) == [
-  "SOON YOU WILL MEET A TALL STRANGER BY THE SEA",
-  "NEVER TRUST A PATIENT GOAT",
-  "BEFORE THE FROST YOU WILL FIND YOUR VERY VERY LONG LOST SISTER IN A HAT",
-  "BEFORE THE FROST YOU WILL FIND YOUR POOR HEART AND YOU WILL MEET A PATIENT SAILOR AT LAST",
-  "WHEN THE LAMPS ARE LIT YOU WILL DANCE WITH THE MAYOR'S GOAT BY THE SEA",
-  "SOON YOU WILL FIND YOUR FEET AT LAST",
-  "WHEN THE LAMPS ARE LIT YOU WILL COME HOME AND I WILL BE HERE",
-]
+pub fn Customer.card(self) -> Text { @words.join(" ") }

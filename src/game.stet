@@ -3,16 +3,16 @@ part turn_rules, promises
 
 import random
 import ./commands { Command }
-import ./customers { Customer }
+import ./customers { Customer, Place, Queue, places, queue_size }
 import ./drums { Drum, Face }
-import ./reading { Reading, can_say, is_best_reading, read_card, says_card, spoken }
-import ./routes { Saying, Source, follows_wiring, is_finished, is_route, spring, wire_after }
+import ./reading { Reading, can_say, is_best_reading, read_card }
+import ./routes { Saying, Source, follows_wiring, is_finished }
+import ./setup { Setup }
 import ./thoughts
 import ./voice
-import ./wiring {
-  Lug, Wire, Wiring, all_lugs, as_found, as_made, lists_every_lug, makers_wire, same_wires,
-}
+import ./wiring { Lug, Wire, Wiring, all_lugs, as_made, lists_every_lug, makers_wire, same_wires }
 
+// A customer is named by their place in the queue.
 pub type Event =
   | welcome
   | first_steps
@@ -24,19 +24,20 @@ pub type Event =
   | rewired(Lug, was: Wire)
   | left_alone(Lug)
   | nothing_to_undo
-  | arrived(Customer)
-  | read(Customer, Reading)
+  | arrived(Place)
+  | read(Place, Reading)
   | asked(List<Text>, Reading)
-  | spoiled(Customer)
-  | satisfied(Customer)
+  | spoiled(Place)
+  | satisfied(Place)
   | all_restored
   | good_as_new
   | farewell
 
-type CustomerCount = Int where 0 <= it <= Customer.all.size
+type CustomerCount = Int where 0 <= it <= queue_size
 
 // `events` is what happened in the latest turn, and `heard` is the faces whose words are known.
 pub type Game {
+  pub readonly setup: Setup,
   pub readonly wiring: Wiring,
   pub readonly heard: Set<Face> = Set(),
   pub readonly events: List<Event> = [],
@@ -44,30 +45,34 @@ pub type Game {
   earlier_wires: List<(Lug, Wire)> = [],  // Each change, with where the wire led before it.
   rng: random.Rng,
 }
-  claim every event in @events { is_truthful(event, @wiring) }
+  claim every event in @events { is_truthful(event, @setup.queue, @wiring) }
 
 fn is_restored(wiring: Wiring, customer: Customer) -> Bool {
-  claim result == can_say(wiring, customer.words())
+  claim result == can_say(wiring, customer.words)
 
-  read_card(wiring, customer.words()).is_restored
+  read_card(wiring, customer.words).is_restored
 }
 
-pub fn Game.new(seed: Int) -> Game {
+pub fn Game.new(take setup: Setup, seed: Int) -> Game {
   claim never panics except ["deep recursion"]
   claim terminates
 
-  var game = Game { wiring: as_found(), events: [:welcome], rng: random.new(seed) }
-  game.admit(Customer.all[0])
+  var game = Game { wiring: setup.found, setup, events: [:welcome], rng: random.new(seed) }
+  game.admit(0)
   game.say(:lever(:gauge))
   game.events.push(:first_steps)
   game
 }
 
 // Those whose cards are pinned up, and the one at the counter.
-fn Game.customers(self) -> List<Customer> { Customer.all.first_items(@served + 1) }
+fn Game.shop(self) -> List<Place> { places.filter(place => place <= @served) }
+
+pub fn Game.customer(self, place: Place) -> read Customer { @setup.queue[place] }
 
 fn Game.unrestored(self) -> List<Customer> {
-  @customers().filter(customer => not is_restored(@wiring, customer))
+  @shop()
+    .filter(place => not is_restored(@wiring, @customer(place)))
+    .map(place => copy @customer(place))
 }
 
 pub fn Game.play(edit self, command: Command) {
@@ -87,7 +92,7 @@ pub fn Game.play(edit self, command: Command) {
     @events.first() is some(:rewired(lug, was))
       and lug == moved_lug(old self, command)
       and was == (old @wiring).wire(lug)
-      and reports_change(@events, old @wiring, @wiring, old @served, @served)
+      and reports_change(@events, @setup.queue, old @wiring, @wiring, old @served, @served)
   }
 
   // Customers leave only when a wire moves, and then all who can do so. None comes back.
@@ -113,7 +118,7 @@ pub fn Game.play(edit self, command: Command) {
       some((lug, wire)) => @rewire(lug, wire)
       none => @events.push(:nothing_to_undo)
     }
-    :cards => for customer in @customers() { @read_out(customer) }
+    :cards => for place in @shop() { @read_out(place) }
     :ask(words) => @try_words(words)
     :help => @events.push(:help)
     :quit => {
@@ -125,17 +130,17 @@ pub fn Game.play(edit self, command: Command) {
 
 fn Game.rewire(edit self, lug: Lug, wire: Wire) {
   claim @events.first() == :rewired(lug, was: (old @wiring).wire(lug))
-  claim reports_change(@events, old @wiring, @wiring, old @served, @served)
+  claim reports_change(@events, @setup.queue, old @wiring, @wiring, old @served, @served)
 
   earlier = @wiring
   @events = [:rewired(lug, was: @wiring.wire(lug))]
   @wiring.connect(lug, wire)
-  for at, customer in @customers() {
+  for at, place in @shop() {
     invariant @events.first() == :rewired(lug, was: earlier.wire(lug))
-    invariant reports_cards(@events, earlier, @wiring, at)
+    invariant reports_cards(@events, @setup.queue, earlier, @wiring, at)
     invariant every event in @events { event is :rewired(_, _) | :spoiled(_) | :read(_, _) }
 
-    @report_change(customer, read_card(earlier, customer.words()))
+    @report_change(place, read_card(earlier, @customer(place).words))
   }
 
   @serve_customers()
@@ -143,11 +148,11 @@ fn Game.rewire(edit self, lug: Lug, wire: Wire) {
   @say(:lever(:gauge))
 }
 
-fn Game.report_change(edit self, customer: Customer, earlier: Reading) {
-  reading = read_card(@wiring, customer.words())
+fn Game.report_change(edit self, place: Place, earlier: Reading) {
+  reading = read_card(@wiring, @customer(place).words)
   if reading == earlier or (reading.is_restored and earlier.is_restored) { return }
-  if earlier.is_restored { @events.push(:spoiled(customer)) }
-  @read_out(customer)
+  if earlier.is_restored { @events.push(:spoiled(place)) }
+  @read_out(place)
 }
 
 // A customer leaves only once every card in the shop is restored, so that a repair which spoils
@@ -158,36 +163,36 @@ fn Game.serve_customers(edit self) {
   claim is_settled(self) and @served >= old @served
   claim reports_customers(@events, old @served, @served) and keeps_news(old @events, @events)
 
-  while Customer.all.get(@served) is some(customer) {
+  while Place.of(@served) is some(place) {
     // Those who have left so far have been reported, after the news of the cards.
     invariant @served >= old @served and keeps_news(old @events, @events)
     invariant reports_customers(@events, old @served, @served)
-    decreases Customer.all.size - @served
+    decreases queue_size - @served
 
-    if not @customers().all(present => is_restored(@wiring, present)) { return }
+    if not @shop().all(present => is_restored(@wiring, @customer(present))) { return }
     spec earlier = @events
-    @events.push(:satisfied(customer))
+    @events.push(:satisfied(place))
     @served += 1
     @say(:lever(:bow))
-    if Customer.all.get(@served) is some(next) { @admit(next) } else { @events.push(:all_restored) }
+    if Place.of(@served) is some(next) { @admit(next) } else { @events.push(:all_restored) }
 
     // Without these steps, the proof is found only by a long search.
     proof {
-      one_more_served(earlier, @events[earlier.size..], old @served, customer)
+      one_more_served(earlier, @events[earlier.size..], old @served, place)
       prove @events == earlier + @events[earlier.size..]
     }
   }
 }
 
-fn Game.admit(edit self, customer: Customer) {
-  @events.push(:arrived(customer))
-  @read_out(customer)
+fn Game.admit(edit self, place: Place) {
+  @events.push(:arrived(place))
+  @read_out(place)
 }
 
-fn Game.read_out(edit self, customer: Customer) {
-  reading = read_card(@wiring, customer.words())
+fn Game.read_out(edit self, place: Place) {
+  reading = read_card(@wiring, @customer(place).words)
   @heard.extend(reading.saying.route)
-  @events.push(:read(customer, reading))
+  @events.push(:read(place, reading))
 }
 
 fn Game.try_words(edit self, words: [Text]) {

@@ -1,6 +1,15 @@
 import ./commands { parse }
 import ./drums { Lever }
-import ./wiring { all_lugs, makers_wire }
+import ./story
+import ./wiring { all_lugs, as_found, makers_wire }
+
+// Places in the story's queue.
+const odell = 0
+const pask = 1
+const thrupp = 4
+const ada = 6
+
+fn story_game() -> Game { Game.new(Setup.of_story(), seed: 1) }
 
 // The repairs that each card needs, in order.
 const repairs: List<Text> = [
@@ -14,7 +23,7 @@ const repairs: List<Text> = [
 ]
 
 fn game_after(cards: Int) -> Game {
-  var game = Game.new(1)
+  var game = story_game()
   for repair in repairs[..cards] { game.enter(repair) }
   game
 }
@@ -24,71 +33,71 @@ fn Game.enter(edit self, lines: Str) {
 }
 
 test "the next saying follows a new wire" {
-  var game = Game.new(1)
+  var game = story_game()
   game.enter("solder crank bell; listen")
   expect game.events == [:said(Saying { source: :lever(:crank), route: [], end: :bell })]
 }
 
 test "a solder that changes nothing leaves nothing to undo" {
-  var game = Game.new(1)
+  var game = story_game()
   game.enter("solder a1 b; undo")
   expect game.events == [:nothing_to_undo]
 }
 
 // Their claims are only about calls that return.
 test "the promises return, in a real game" (before: List<Command>, after: List<Command>) {
-  var game = Game.new(1)
+  var game = story_game()
   for command in before { game.play(command) }
   expect undo_takes_back(game, after) and any_mess_can_be_won(game)
 }
 
 test "enough undos put every wire back" (commands: List<Command>) {
-  var game = Game.new(1)
+  var game = story_game()
   for command in commands { game.play(command) }
   for _ in commands { game.play(:undo) }
   expect game.wiring == as_found()
 }
 
 test "each card arrives unrestored, and its repairs bring the next customer" {
-  customer = each(Customer.all)
-  var game = game_after(Int(customer))
-  expect game.served == Int(customer) and game.events.has(:arrived(customer))
-  expect not is_restored(game.wiring, customer)
-  game.enter(repairs[Int(customer)])
-  expect game.events.has(:satisfied(customer))
-  expect game.events.has(:all_restored) == (customer == :ada)
+  place = each(places)
+  var game = game_after(place)
+  expect game.served == place and game.events.has(:arrived(place))
+  expect not is_restored(game.wiring, story.queue[place])
+  game.enter(repairs[place])
+  expect game.events.has(:satisfied(place))
+  expect game.events.has(:all_restored) == (place == ada)
 }
 
 test "a repair that spoils an older card keeps the customer waiting" {
   var game = game_after(4)
   game.enter("solder e5 f")  // This is the wrong GOAT.
-  expect is_restored(game.wiring, :thrupp) and game.events.has(:spoiled(:pask))
+  expect is_restored(game.wiring, story.queue[thrupp]) and game.events.has(:spoiled(pask))
   expect game.served == 4
   game.enter("solder c4 i; solder e5 bell")
   expect game.served == 5
 }
 
 test "a card that is restored before it arrives is served at once" {
-  var game = Game.new(1)
+  var game = story_game()
   game.enter("{repairs[1]}; {repairs[0]}")
-  expect game.events.has(:satisfied(:odell)) and game.events.has(:satisfied(:pask))
+  expect game.events.has(:satisfied(odell)) and game.events.has(:satisfied(pask))
   expect game.served == 2
 }
 
 test "a card can be spoiled after the finale, which comes only once" {
   var game = game_after(7)
   game.enter("cut crank")
-  expect Customer.all.all(customer => game.events.has(:spoiled(customer)))
+  expect places.all(place => game.events.has(:spoiled(place)))
   game.enter("undo")
   expect game.events.count(event => event is :read(_, reading) and reading.is_restored) == 7
   expect not game.events.has(:all_restored)
 }
 
 test "any mess can be put right" (commands: List<Command>) {
-  var game = Game.new(1)
+  var game = story_game()
   for command in commands { game.play(command) }
   for lug in all_lugs { game.play(:solder(lug, makers_wire(lug))) }
-  expect game.served == 7 and Customer.all.all(customer => is_restored(game.wiring, customer))
+  expect game.served == 7 and story.queue.all(customer => is_restored(game.wiring, customer))
 }
 
 // The words of each saying in the latest turn that started from this lever.
@@ -111,7 +120,7 @@ test "its thanks come through whatever wires it has left" {
 }
 
 test "with its Heart mended, its thanks grow fonder with each customer" {
-  var game = Game.new(1), thanks = List<Text>()
+  var game = story_game(), thanks = List<Text>()
   game.enter("solder h1 c; solder h3 c")
   for repair in repairs {
     game.enter(repair)
@@ -130,7 +139,7 @@ test "with its Heart mended, its thanks grow fonder with each customer" {
 }
 
 test "it complains through the very wire that was just cut" {
-  var game = Game.new(1)
+  var game = story_game()
   game.enter("cut c3")
   expect game.sayings(:gauge) == ["SOMETHING IS LOOSE IN MY"]
 }
@@ -141,7 +150,7 @@ test "its complaint points past a misleading route to the drum at fault" {
 }
 
 test "mending what troubles the machine always ends in a whole machine" (commands: List<Command>) {
-  var game = Game.new(1)
+  var game = story_game()
   for command in commands { game.play(command) }
   while thoughts.worst_fault(game.wiring, game.unrestored()) is some(lug) {
     game.play(:solder(lug, makers_wire(lug)))

@@ -3,6 +3,7 @@ import cli
 import io
 import ./commands { Command }
 import ./game { Game }
+import ./setup { Setup }
 import ./view
 
 // Repair a fairground oracle by rewiring its phrase drums.
@@ -32,7 +33,8 @@ fn next_command(edit input: io.Reader) -> Command {
 
 fn main() -> u8 {
   options = cli.read<Options>("resolder") catch e { return cli.report(e) }
-  var game = Game.new(options.seed else Random.below(Int.max_value())), input = io.stdin()
+  seed = options.seed else Random.below(Int.max_value())
+  var game = Game.new(Setup.of_story(), seed), input = io.stdin()
   show(game)
   loop {
     command = next_command(edit input) catch e { return io.report(2, "resolder: {e}") }

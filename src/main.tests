@@ -1,10 +1,11 @@
 // These tests run the real main on a simulated machine.
 import server/scenarios { becomes_true, run_command, start_command }
-import ./customers { Customer }
+import ./customers { Place }
 import ./drums { Drum, Face }
 import ./model { letter, lug_text, wire_text }
 import ./player { Player }
 import ./routes { Source }
+import ./story
 import ./wiring { Lug, Wire, all_lugs, makers_wire }
 
 fn with_tool(scene: fn()) { scenarios.run(main, autostart: false, scene) }
@@ -119,7 +120,7 @@ type Step =
   | probe_drum(Drum)
   | probe_lug(Lug)
   | solder(Lug, Wire)
-  | meddle(Customer, place: u8, Wire)
+  | meddle(Place, along: u8, Wire)
   | mend
   | undo
   | cards
@@ -137,10 +138,12 @@ fn line_for(step: Step, wires: model.Wires) -> Text {
     :probe_drum(drum) => "probe {letter(drum)}"
     :probe_lug(lug) => "probe {lug_text(lug)}"
     :solder(lug, wire) => solder_line(lug, wire)
-    :meddle(customer, place, wire) =>
-      solder_line(:face(customer.printed_by[Int(place) % customer.printed_by.size]), wire)
+    :meddle(place, along, wire) => {
+      route = story.queue[place].printed_by
+      solder_line(:face(route[Int(along) % route.size]), wire)
+    }
     :mend => {
-      on_cards = Customer.all.flat_map(customer => customer.printed_by.map(face => Lug.face(face)))
+      on_cards = story.queue.flat_map(customer => customer.printed_by.map(face => Lug.face(face)))
       lugs = [Lug.lever(:crank)] + on_cards + all_lugs
       lug = lugs.first_where(lug => wires[lug_text(lug)] != wire_text(makers_wire(lug)))
         else lugs[0]

@@ -1,8 +1,9 @@
 // A player who keeps their own picture of the wires, and holds every printed line to it.
-import ./customers { Customer, arrival, parting }
+import ./customers { Customer }
 import ./drums { Drum }
 import ./model { Wires, labels_on, letter, phrase, verdict, winding, wires_of, word_count }
 import ./printout { Printout, Speech, single_spaced }
+import ./story
 import ./wiring { as_found, as_made }
 
 // `past` is all of the wires before each change, and `shown` each card's latest route and its end.
@@ -18,7 +19,7 @@ pub fn Player.new(opening: Str) -> Player {
   var player = Player { wires: wires_of(as_found()) }, out = Printout(opening)
   expect out.prose() == "RESOLDER THE FORTUNE MACHINE"
   expect out.prose().starts_with("Madame Voltana") and out.prose().starts_with("The lettering")
-  player.expect_arrival(edit out, :odell)
+  player.expect_arrival(edit out, story.queue[0])
   player.expect_saying(edit out, "gauge")
   expect out.prose().starts_with("Type listen") and out.is_done()
   player
@@ -73,7 +74,7 @@ pub fn Player.expect_answer(edit self, line: Str, printed: Str) {
   expect out.is_done()
 }
 
-fn Player.shop(self) -> List<Customer> { Customer.all.filter(customer => Int(customer) <= @served) }
+fn Player.shop(self) -> List<Customer> { story.queue.first_items(@served + 1) }
 
 fn Player.is_restored(self, customer: Customer) -> Bool {
   verdict(@wires, customer.card()).is_restored
@@ -198,7 +199,10 @@ fn Player.expect_reading(edit self, edit out: Printout, words: Str) -> Speech {
   speech
 }
 
-fn heading(customer: Customer) -> Text { "Card {Int(customer) + 1}, for {customer.title}: " }
+fn heading(customer: Customer) -> Text {
+  at = story.queue.find(customer) else panic("every customer is in the queue")
+  "Card {at + 1}, for {customer.title}: "
+}
 
 fn Player.expect_card(edit self, edit out: Printout, customer: Customer) {
   speech = @expect_reading(edit out, customer.card())
@@ -208,7 +212,7 @@ fn Player.expect_card(edit self, edit out: Printout, customer: Customer) {
 }
 
 fn Player.expect_arrival(edit self, edit out: Printout, customer: Customer) {
-  expect out.prose() == arrival(customer)
+  expect out.prose() == customer.arrival
   printed = out.lines().filter_map(row => row.strip_prefix("    :")?.strip_suffix(":"))
   expect single_spaced(printed.join(" ")) == "{customer.card()} Madame Voltana, {customer.year}"
   @expect_card(edit out, customer)
@@ -233,11 +237,11 @@ fn Player.expect_change(edit self, edit out: Printout, wires: Wires) {
     == "A curl of smoke. The wire from {lug_name(lug)} now {course(wires[lug])}. (Before: {place(before[lug])}.)"
 
   for customer in @shop() { @expect_news(edit out, customer, before) }
-  while @served < Customer.all.size and @shop().all(customer => @is_restored(customer)) {
-    expect out.prose() == parting(Customer.all[@served])
+  while @served < story.queue.size and @shop().all(customer => @is_restored(customer)) {
+    expect out.prose() == story.queue[@served].parting
     @served += 1
     @expect_saying(edit out, "bow")
-    if Customer.all.get(@served) is some(next) {
+    if story.queue.get(@served) is some(next) {
       @expect_arrival(edit out, next)
     } else {
       expect out.prose() == "EVERY CARD IS RESTORED" and out.prose().starts_with("They hang")

@@ -70,24 +70,7 @@ pub fn any_mess_can_be_won(take game: Game) -> Bool {
   }
 
   proof lists_every_lug()
-  prove every customer: Customer {
-    if customer.words() returns words { can_say(game.wiring, words) }
-  } by {
-    makers_wires_say_card(game.wiring, customer)
-  }
+  proof same_wires(game.wiring, as_made())
 
-  are_all_restored = Customer.all.all(customer => is_restored(game.wiring, customer))
-  prove are_all_restored
-  are_all_restored and game.served == Customer.all.size
-}
-
-proof fn makers_wires_say_card(wiring: Wiring, customer: Customer) {
-  require every lug: Lug { wiring.wire(lug) == makers_wire(lug) }
-
-  claim says_card(wiring, customer.printed_by, customer.words())
-
-  prove spoken(customer.printed_by) == customer.words()
-  prove is_route(wiring, :drum(:anchor), customer.printed_by) by { cases customer }
-  prove wire_after(wiring, :drum(:anchor), customer.printed_by) == :bell by { cases customer }
-  prove customer.printed_by.size <= spring by { cases customer }
+  game.setup.queue.all(customer => is_restored(game.wiring, customer)) and game.served == queue_size
 }

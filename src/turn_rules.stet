@@ -1,14 +1,14 @@
 // What a turn has to do. The game's claims are stated in these terms.
 part of game
 
-spec fn is_truthful(event: Event, wiring: Wiring) -> Bool {
+spec fn is_truthful(event: Event, queue: Queue, wiring: Wiring) -> Bool {
   match event {
     :said(saying) => follows_wiring(wiring, saying) and is_finished(saying)
-    :read(customer, reading) => is_best_reading(reading, wiring, customer.words())
+    :read(place, reading) => is_best_reading(reading, wiring, queue[place].words)
     :asked(words, reading) => is_best_reading(reading, wiring, words)
-    :spoiled(customer) => not can_say(wiring, customer.words())
-    :satisfied(customer) => restores_cards(wiring, Int(customer) + 1)
-    :all_restored => restores_cards(wiring, Customer.all.size)
+    :spoiled(place) => not can_say(wiring, queue[place].words)
+    :satisfied(place) => restores_cards(queue, wiring, place + 1)
+    :all_restored => restores_cards(queue, wiring, queue_size)
     :good_as_new => wiring == as_made()
     :welcome | :first_steps | :help | :drums | :probed_drum(_) | :probed_lug(_) => true
     :rewired(_, _) | :left_alone(_) | :nothing_to_undo | :arrived(_) | :farewell => true
@@ -16,15 +16,15 @@ spec fn is_truthful(event: Event, wiring: Wiring) -> Bool {
 }
 
 // The cards of the first `count` customers all hold at once.
-spec fn restores_cards(wiring: Wiring, count: Int) -> Bool {
-  every customer: Customer {
-    if Int(customer) < count { can_say(wiring, customer.words()) }
+spec fn restores_cards(queue: Queue, wiring: Wiring, count: Int) -> Bool {
+  every place: Place {
+    if place < count { can_say(wiring, queue[place].words) }
   }
 }
 
 // Nobody is kept waiting while every card in the shop is restored.
 spec fn is_settled(game: Game) -> Bool {
-  game.served == Customer.all.size or not restores_cards(game.wiring, game.served + 1)
+  game.served == queue_size or not restores_cards(game.setup.queue, game.wiring, game.served + 1)
 }
 
 spec fn wire_after_command(game: Game, command: Command, lug: Lug) -> Wire {
@@ -54,8 +54,8 @@ spec fn is_saying_from(event: Event, source: Source) -> Bool {
   event is :said(saying) and saying.source == source
 }
 
-spec fn is_reading_of(event: Event, customer: Customer) -> Bool {
-  event is :read(owner, _) and owner == customer
+spec fn is_reading_of(event: Event, place: Place) -> Bool {
+  event is :read(owner, _) and owner == place
 }
 
 // The events of a turn that moves no wire. That each of them is true is left to `is_truthful`.
@@ -67,8 +67,8 @@ spec fn answers(events: [Event], command: Command, served: Int) -> Bool {
     :probe_lug(lug) => events is [:probed_lug(probed)] and probed == lug
     :solder(lug, _) => events is [:left_alone(left)] and left == lug
     :undo => events is [:nothing_to_undo]
-    :cards => events.size == min(served + 1, Customer.all.size)
-      and every at, event in events { is_reading_of(event, Customer.all[at]) }
+    :cards => events.size == min(served + 1, queue_size)
+      and every at, event in events { is_reading_of(event, at) }
     :ask(words) => events is [:asked(tried, _)] and tried == words
     :help => events is [:help]
     :quit => events is [thanks, :farewell] and is_saying_from(thanks, :lever(:bow))
@@ -84,6 +84,7 @@ spec fn moved_lug(game: Game, command: Command) -> Lug? {
 // served from `were_served` to `served`.
 spec fn reports_change(
   events: [Event],
+  queue: Queue,
   before: Wiring,
   after: Wiring,
   were_served: Int,
@@ -91,7 +92,7 @@ spec fn reports_change(
 ) -> Bool {
   opaque
 
-  reports_cards(events, before, after, were_served + 1)
+  reports_cards(events, queue, before, after, were_served + 1)
     and reports_customers(events, were_served, served)
     and events.has(:good_as_new) == (after == as_made())
     and events.last() is some(last)
@@ -100,32 +101,38 @@ spec fn reports_change(
 
 // Of the first `count` cards, each one that the change spoiled is called spoiled, and no other is.
 // Each is read out if it has a new verdict, or if the machine now gets a different way through it.
-spec fn reports_cards(events: [Event], before: Wiring, after: Wiring, count: Int) -> Bool {
-  every customer: Customer {
-    was = read_card(before, customer.words())
-    now = read_card(after, customer.words())
-    is_present = Int(customer) < count
+spec fn reports_cards(
+  events: [Event],
+  queue: Queue,
+  before: Wiring,
+  after: Wiring,
+  count: Int,
+) -> Bool {
+  every place: Place {
+    was = read_card(before, queue[place].words)
+    now = read_card(after, queue[place].words)
+    is_present = place < count
     has_changed = now.is_restored != was.is_restored or (not now.is_restored and now != was)
-    events.has(:spoiled(customer)) == (is_present and was.is_restored and not now.is_restored)
-      and if is_present and has_changed { reads_out(events, customer) }
+    events.has(:spoiled(place)) == (is_present and was.is_restored and not now.is_restored)
+      and if is_present and has_changed { reads_out(events, place) }
   }
 }
 
 // Customers leave and arrive in their order. Each who leaves gets a bow, each who arrives has their
 // card tried, and the finale comes as the last one leaves.
 spec fn reports_customers(events: [Event], were_served: Int, served: Int) -> Bool {
-  events.has(:all_restored) == (were_served < served and served == Customer.all.size)
+  events.has(:all_restored) == (were_served < served and served == queue_size)
     and events.count(event => is_saying_from(event, :lever(:bow))) == served - were_served
-    and every customer: Customer {
-      has_arrived = were_served < Int(customer) <= served
-      events.has(:satisfied(customer)) == (were_served <= Int(customer) < served)
-        and events.has(:arrived(customer)) == has_arrived
-        and if has_arrived { reads_out(events, customer) }
+    and every place: Place {
+      has_arrived = were_served < place <= served
+      events.has(:satisfied(place)) == (were_served <= place < served)
+        and events.has(:arrived(place)) == has_arrived
+        and if has_arrived { reads_out(events, place) }
     }
 }
 
-spec fn reads_out(events: [Event], customer: Customer) -> Bool {
-  any event in events { is_reading_of(event, customer) }
+spec fn reads_out(events: [Event], place: Place) -> Bool {
+  any event in events { is_reading_of(event, place) }
 }
 
 // The later events go on from the earlier, with no more news of a spoiled card or a whole machine.
@@ -135,14 +142,14 @@ spec fn keeps_news(earlier: [Event], later: [Event]) -> Bool {
 }
 
 // `added` is the events of one customer's leaving, and of what follows it.
-proof fn one_more_served(earlier: [Event], added: [Event], were_served: Int, customer: Customer) {
-  require were_served <= Int(customer) and reports_customers(earlier, were_served, Int(customer))
-  require added.size >= 3 and added[0] == :satisfied(customer)
+proof fn one_more_served(earlier: [Event], added: [Event], were_served: Int, place: Place) {
+  require were_served <= place and reports_customers(earlier, were_served, place)
+  require added.size >= 3 and added[0] == :satisfied(place)
   require is_saying_from(added[1], :lever(:bow))
-  require match Customer.all.get(Int(customer) + 1) {
+  require match Place.of(place + 1) {
     some(next) => added.size == 4 and added[2] == :arrived(next) and is_reading_of(added[3], next)
     none => added.size == 3 and added[2] == :all_restored
   }
 
-  claim reports_customers(earlier + added, were_served, Int(customer) + 1)
+  claim reports_customers(earlier + added, were_served, place + 1)
 }

@@ -1,7 +1,7 @@
 // Puts events into words. The machine's own speech is on the lines that start with a bar.
 import printf
 import unicode/wrapping
-import ./customers { Customer, arrival, parting }
+import ./customers { Customer, Place }
 import ./drums { Drum, Face }
 import ./game { Event, Game }
 import ./reading { Reading }
@@ -66,13 +66,13 @@ fn event_lines(game: Game, event: Event) -> List<Text> {
     :left_alone(lug) =>
       prose("The wire from {lug_name(lug)} already {course(game.wiring.wire(lug))}.")
     :nothing_to_undo => prose("There's no work of yours to take back.")
-    :arrived(customer) => prose(arrival(customer)) + [""] + card(customer)
-    :read(customer, reading) => card_reading(customer, reading)
+    :arrived(place) => prose(game.customer(place).arrival) + [""] + card(game.customer(place))
+    :read(place, reading) => card_reading(place, game.customer(place), reading)
     :asked(words, reading) => own_reading(words, reading)
-    :spoiled(customer) => prose(
-      "A pin drops. That has spoiled the card of {customer.title}, and nobody will leave happy until it's put right."
+    :spoiled(place) => prose(
+      "A pin drops. That has spoiled the card of {game.customer(place).title}, and nobody will leave happy until it's put right."
     )
-    :satisfied(customer) => prose(parting(customer))
+    :satisfied(place) => prose(game.customer(place).parting)
     :all_restored => prose(finale)
     :good_as_new =>
       prose("A hum that you'd stopped noticing dies away. Every wire is where her maker left it.")
@@ -87,10 +87,10 @@ fn card(customer: Customer) -> List<Text> {
   [edge] + rows.map(row => "    : {row.pad_end(columns)} :") + [edge]
 }
 
-fn card_reading(customer: Customer, reading: Reading) -> List<Text> {
-  heading = "Card {customer.number()}, for {customer.title}"
+fn card_reading(place: Place, customer: Customer, reading: Reading) -> List<Text> {
+  heading = "Card {place + 1}, for {customer.title}"
   if reading.is_restored { return ["{heading}: RESTORED"] + speech(reading.saying) }
-  ["{heading}: {progress(reading, customer.words())}"] + shortfall(reading, customer.words())
+  ["{heading}: {progress(reading, customer.words)}"] + shortfall(reading, customer.words)
 }
 
 fn own_reading(words: [Text], reading: Reading) -> List<Text> {
