@@ -83,3 +83,41 @@ pub fn walk(wires: Wires, picks: [u8]) -> Text {
 
   said.join(" ")
 }
+
+// Every list of labels that gives the words, whatever the wires.
+fn spellings(words: Str) -> List<List<Text>> {
+  if words.is_empty() { return [[]] }
+  phrases.keys().flat_map(label => {
+    if not "{words} ".starts_with("{phrase(label)} ") { return List<List<Text>>() }
+    spellings(words.trim_prefix(phrase(label)).trim()).map(rest => [copy label] + rest)
+  })
+}
+
+// A shortest list of solders that restores all the cards, or none if they clash. It tries every
+// choice of a spelling for each card, solders along them all, and sees what the machine then says.
+pub fn fewest_solders(found: Wires, cards: [Text]) -> List<Text>? {
+  var tries: List<Wires> = [found]
+  for card in cards {
+    tries = spellings(card).flat_map(labels => tries.map(wires => soldered_along(wires, labels)))
+  }
+
+  repairs = tries
+    .filter(wires => cards.all(card => verdict(wires, card).is_restored))
+    .map(
+      wires => wires.keys()
+        .filter(lug => wires[lug] != found[lug])
+        .map(lug => "solder {lug} {wires[lug]}")
+    )
+  repairs.min_by(solders => solders.size)
+}
+
+fn soldered_along(take wires: Wires, labels: [Text]) -> Wires {
+  var lug = "crank"
+  for label in labels {
+    wires[lug] = label.first_bytes(1)
+    lug = label
+  }
+
+  wires[lug] = "bell"
+  wires
+}

@@ -96,10 +96,14 @@ const damage: List<(Face, Wire)> = [
   (:h3, :drum(:fiddle)),
 ]
 
+pub fn all_loose() -> Wiring {
+  Wiring { levers: [Wire.loose; Lever.all.size], faces: [Wire.loose; Face.all.size] }
+}
+
 pub fn as_made() -> Wiring {
   claim every lug: Lug { result.wire(lug) == makers_wire(lug) }
 
-  var wiring = Wiring { levers: [Wire.loose; Lever.all.size], faces: [Wire.loose; Face.all.size] }
+  var wiring = all_loose()
   for lug in all_lugs { wiring.connect(lug, makers_wire(lug)) }
   wiring
 }
