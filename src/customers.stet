@@ -2,14 +2,15 @@
 import ./drums { Face }
 
 // `words` is the card. `printed_by` is the route that printed it, and any route with the same words
-// restores it.
+// restores it. A forgery has no such route.
 pub data Customer {
   title: Text,
   year: Int,
   arrival: Text,
-  parting: Text,
+  parting: Text,       // A forger's is a confession.
+  protest: Text = "",  // Nobody is refused in the story.
   words: List<Text>,
-  printed_by: List<Face>,
+  printed_by: List<Face>?,
 }
 
 pub const queue_size = 7
@@ -21,3 +22,5 @@ pub type Place = Int where 0 <= it < queue_size
 pub const places: [Place; queue_size] = [0, 1, 2, 3, 4, 5, 6]
 
 pub fn Customer.card(self) -> Text { @words.join(" ") }
+
+pub fn Customer.is_forger(self) -> Bool { @printed_by is none }

@@ -82,6 +82,8 @@ pub fn Face.label(self) -> Text { @name.upper_ascii() }
 
 pub fn Face.words(self) -> List<Text> { words_of(@text) }
 
+pub fn words_along(route: [Face]) -> List<Text> { route.flat_map(face => face.words()) }
+
 pub fn words_of(text: Str) -> List<Text> { text.words().map(word => copy word) }
 
 test "a face is labeled with its drum's letter and its place on that drum" {

@@ -139,11 +139,13 @@ fn line_for(step: Step, wires: model.Wires) -> Text {
     :probe_lug(lug) => "probe {lug_text(lug)}"
     :solder(lug, wire) => solder_line(lug, wire)
     :meddle(place, along, wire) => {
-      route = story.queue[place].printed_by
+      route = story.queue[place].printed_by else panic("the story has no forgery")
       solder_line(:face(route[Int(along) % route.size]), wire)
     }
     :mend => {
-      on_cards = story.queue.flat_map(customer => customer.printed_by.map(face => Lug.face(face)))
+      on_cards = story.queue
+        .filter_map(customer => customer.printed_by)
+        .flat_map(route => route.map(face => Lug.face(face)))
       lugs = [Lug.lever(:crank)] + on_cards + all_lugs
       lug = lugs.first_where(lug => wires[lug_text(lug)] != wire_text(makers_wire(lug)))
         else lugs[0]

@@ -149,7 +149,8 @@ fn Player.expect_complaint(self, speech: Speech) {
   made = wires_of(as_made())
   suspects = @shop()
     .filter(customer => not @is_restored(customer))
-    .flat_map(customer => [copy "crank"] + customer.printed_by.map(face => face.name.upper_ascii()))
+    .filter_map(customer => customer.printed_by)
+    .flat_map(route => [copy "crank"] + route.map(face => face.name.upper_ascii()))
   (kind, name) = match (suspects + made.keys()).first_where(lug => @wires[lug] != made[lug]) {
     some(lug) => {
       seat = if model.phrases.has(lug) { lug.first_bytes(1) } else { made[lug][..] }

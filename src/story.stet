@@ -1,7 +1,7 @@
 // The story's customers, in the order that they come.
 import arrays
 import ./customers { Customer, Queue }
-import ./drums { Face, words_of }
+import ./drums { Face, words_along, words_of }
 
 table Character | title: Str          | year: Int | printed_by: [Face] {
   odell         | "Mrs Odell"         | 1961      | [:a1, :b1, :c1, :d2, :e1, :f1]
@@ -18,7 +18,7 @@ pub const queue: Queue = arrays.map(Character.all, character => Customer {
   year: character.year,
   arrival: arrival(character),
   parting: parting(character),
-  words: character.printed_by.flat_map(face => face.words()),
+  words: words_along(character.printed_by),
   printed_by: character.printed_by,
 })
 

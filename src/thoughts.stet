@@ -6,9 +6,10 @@ import ./drums { Drum, Face }
 import ./wiring { Lug, Wire, Wiring, all_lugs, makers_wire }
 
 // The wire that troubles the machine most: the first that isn't as its maker left it along the
-// route that printed one of these cards, or else anywhere.
+// route that printed one of these cards, or else anywhere. No route printed a forgery.
 pub fn worst_fault(wiring: Wiring, unrestored: [Customer]) -> Lug? {
-  suspects = unrestored.flat_map(customer => lugs_on(customer.printed_by)) + all_lugs
+  originals = unrestored.filter_map(customer => customer.printed_by)
+  suspects = originals.flat_map(route => lugs_on(route)) + all_lugs
   suspects.first_where(lug => wiring.wire(lug) != makers_wire(lug))
 }
 
