@@ -1,0 +1,59 @@
+// Makes up cards: the machine's own fortunes, and forgeries that read just as well.
+import random
+import ./drums { Face, words_along }
+import ./plans { can_restore_together }
+import ./voice
+import ./wiring { Wire, Wiring, as_made }
+
+// The route of a fortune that the maker's wiring says on one winding.
+pub fn fortune(edit rng: random.Rng) -> List<Face> {
+  made = as_made()
+  loop {
+    if spin(made, edit rng) is some(route) { return route }
+  }
+}
+
+// A fortune of the same machine with one wire moved, which clashes with the pinned cards. It has as
+// many words as a real one that's drawn first, so that its length is no sign. There may be no such
+// forgery, so after a while this gives up.
+pub fn forgery(pinned: [List<Face>], edit rng: random.Rng) -> List<Face>? {
+  word_count = words_along(fortune(edit rng)).size
+  pinned_cards = pinned.map(route => words_along(route))
+  slips = Face.all
+    .filter(face => pinned.any(route => route.has(face)))
+    .flat_map(face => plausible_wires(face).map(wire => (face, wire)))
+  for _ in 0..1000 {
+    [(face, wire)] = rng.sample(slips, 1) else return none
+    var wiring = as_made()
+    wiring.connect(:face(face), wire)
+    route = spin(wiring, edit rng) else continue
+    if not route.has(face) { continue }
+    card = words_along(route)
+    if card.size == word_count and not can_restore_together(pinned_cards + [card]) { return route }
+  }
+
+  none
+}
+
+// Where else a phrase could lead, and still make good English.
+table plausible_wires(face: Face) -> List<Wire> {
+  :c1               => [:drum(:eye)]  // The Inkwell would give A ANCHOR.
+  :c2 or :c3        => [:drum(:eye), :drum(:inkwell)]
+  :c4               => [:drum(:duck), :drum(:eye)]
+  :d2 or :d3 or :d4 => [:drum(:inkwell)]
+  :d5 or :d6 or :d7 => [:drum(:eye)]
+  :e4 or :e5 or :j2 => [:drum(:fiddle)]
+  :j1 or :j3 or :j4 => [:drum(:heart), :bell]
+  :e1 or :e2 or :e3 => [:bell]
+  :i1 or :i2 or :i3 or :i4 or :i5 or :i6 or :i7 or :i8 or :i9 or :i10 => [:bell]
+  else              => []
+}
+
+// Turns the crank, and keeps what comes if it rings the bell and repeats nothing but VERY. The
+// Heart is held at H4, since its other phrases are thanks.
+fn spin(wiring: Wiring, edit rng: random.Rng) -> List<Face>? {
+  saying = voice.speak(wiring, :lever(:crank), [:h4], Set<Face>(), edit rng)
+  route = saying.route
+  repeats = route.any(face => face != :d1 and route.count(other => other == face) > 1)
+  if saying.end == :bell and not repeats { route } else { none }
+}

@@ -1,0 +1,33 @@
+import ./model
+
+fn text_of(route: [Face]) -> Text { route.map(face => face.text).join(" ") }
+
+test "the maker's wiring says each fortune" (seed: Int) {
+  var rng = random.new(seed)
+  route = fortune(edit rng)
+  expect model.verdict(model.wires_of(as_made()), text_of(route)).is_restored
+  expect reads_well(route)
+}
+
+test "a forgery can be restored alone, but not with the pinned cards" (seed: Int) {
+  var rng = random.new(seed)
+  pinned = List.filled_by(each(1, 5), _ => fortune(edit rng))
+  forged = forgery(pinned, edit rng) else return
+  made = model.wires_of(as_made())
+  expect model.fewest_solders(made, [text_of(forged)]) is not none
+  expect model.fewest_solders(made, (pinned + [forged]).map(route => text_of(route))) is none
+  expect reads_well(forged)
+}
+
+// The drums that may follow each other in English, with a full stop for the end.
+const grammar = "AB AC BC BJ CD CE CI DD DE DI EF E. IF I. JF JH J. FB F. H."
+
+fn reads_well(route: [Face]) -> Bool {
+  drums = route.map(face => model.letter(face.drum)).join("") + "."
+  text = " {text_of(route)}."
+  drums.starts_with("A")
+    and List.filled_by(route.size, at => grammar.contains(drums[at..at + 2])).all(fits => fits)
+    and not [" A ANCHOR", " A EYE", " A INKWELL", " AND.", "THANK", "BLESS", "MENDED"].any(
+      slip => text.contains(slip)
+    )
+}
