@@ -18,35 +18,33 @@ pub fn fortune(edit rng: random.Rng) -> List<Face> {
 // forgery, so after a while this gives up.
 pub fn forgery(pinned: [List<Face>], edit rng: random.Rng) -> List<Face>? {
   word_count = words_along(fortune(edit rng)).size
-  pinned_cards = pinned.map(route => words_along(route))
   slips = Face.all
     .filter(face => pinned.any(route => route.has(face)))
-    .flat_map(face => plausible_wires(face).map(wire => (face, wire)))
+    .filter_map(face => plausible_wire(face).map(wire => (face, wire)))
   for _ in 0..1000 {
     [(face, wire)] = rng.sample(slips, 1) else return none
     var wiring = as_made()
     wiring.connect(:face(face), wire)
     route = spin(wiring, edit rng) else continue
-    if not route.has(face) { continue }
-    card = words_along(route)
-    if card.size == word_count and not can_restore_together(pinned_cards + [card]) { return route }
+    if not route.has(face) or words_along(route).size != word_count { continue }
+    cards = pinned.map(original => words_along(original)) + [words_along(route)]
+    if not can_restore_together(cards) { return route }
   }
 
   none
 }
 
-// Where else a phrase could lead, and still make good English.
-table plausible_wires(face: Face) -> List<Wire> {
-  :c1               => [:drum(:eye)]  // The Inkwell would give A ANCHOR.
-  :c2 or :c3        => [:drum(:eye), :drum(:inkwell)]
-  :c4               => [:drum(:duck), :drum(:eye)]
-  :d2 or :d3 or :d4 => [:drum(:inkwell)]
-  :d5 or :d6 or :d7 => [:drum(:eye)]
-  :e4 or :e5 or :j2 => [:drum(:fiddle)]
-  :j1 or :j3 or :j4 => [:drum(:heart), :bell]
-  :e1 or :e2 or :e3 => [:bell]
-  :i1 or :i2 or :i3 or :i4 or :i5 or :i6 or :i7 or :i8 or :i9 or :i10 => [:bell]
-  else              => []
+// Where else a phrase could lead, and still make good English. The maker ran another wire of the
+// same drum to each of these, so a forgery has the shape of a real fortune.
+table plausible_wire(face: Face) -> Wire? {
+  :c2 or :c3        => :drum(:inkwell)  // C1 would give A ANCHOR.
+  :c4               => :drum(:duck)
+  :d2 or :d3 or :d4 => :drum(:inkwell)
+  :d5 or :d6 or :d7 => :drum(:eye)
+  :e1 or :e2 or :e3 => :bell
+  :e4 or :e5 or :j2 => :drum(:fiddle)
+  :j1 or :j3 or :j4 => :drum(:heart)
+  else              => none
 }
 
 // Turns the crank, and keeps what comes if it rings the bell and repeats nothing but VERY. The

@@ -19,8 +19,8 @@ test "a forgery can be restored alone, but not with the pinned cards" (seed: Int
   expect reads_well(forged)
 }
 
-// The drums that may follow each other in English, with a full stop for the end.
-const grammar = "AB AC BC BJ CD CE CI DD DE DI EF E. IF I. JF JH J. FB F. H."
+// The drums that follow each other in real fortunes, with a full stop for the bell.
+const grammar = "AB AC BC BJ CD CI DD DE DI EF E. IF JF JH FB F. H."
 
 fn reads_well(route: [Face]) -> Bool {
   drums = route.map(face => model.letter(face.drum)).join("") + "."

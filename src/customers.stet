@@ -24,3 +24,8 @@ pub const places: [Place; queue_size] = [0, 1, 2, 3, 4, 5, 6]
 pub fn Customer.card(self) -> Text { @words.join(" ") }
 
 pub fn Customer.is_forger(self) -> Bool { @printed_by is none }
+
+// Those whose cards are pinned up once `served` have left, and the one who is then at the counter.
+pub fn shop(queue: Queue, served: Int) -> List<Place> {
+  places.filter(place => place == served or (place < served and not queue[place].is_forger()))
+}

@@ -1,10 +1,36 @@
-// What a sitting starts with.
-import ./customers { Queue }
-import ./reading { can_say }
+// What a sitting starts with, in the story or in a job.
+import ./customers { Place, Queue, places, queue_size, shop }
+import ./plans { can_restore_together, fewest_solders }
+import ./reading { can_say, read_card }
 import ./story
 import ./wiring { Wiring, as_found, as_made }
 
-pub type Setup { pub readonly found: Wiring, pub readonly queue: Queue }
-  claim every customer in @queue { can_say(as_made(), customer.words) }
+pub type JobNumber = Int where 1 <= it <= 9999
 
-pub fn Setup.of_story() -> Setup { Setup { found: as_found(), queue: story.queue } }
+pub data Job { number: JobNumber, par: Int }
+
+// `job` is none in the story.
+pub type Setup { pub readonly found: Wiring, pub readonly queue: Queue, pub readonly job: Job? }
+  claim every customer in @queue { customer.is_forger() or can_say(as_made(), customer.words) }
+
+pub fn Setup.of_story() -> Setup { Setup { found: as_found(), queue: story.queue, job: none } }
+
+// Works out par. This is none unless every card is what it's said to be, the first needs some work,
+// and the first and the last are honest.
+pub fn Setup.of_job(number: JobNumber, found: Wiring, take queue: Queue) -> Setup? {
+  if queue[0].is_forger() or queue[queue_size - 1].is_forger() { return none }
+  if read_card(found, queue[0].words).is_restored { return none }
+  if not places.all(place => is_rightly_marked(queue, place)) { return none }
+  par = try fewest_solders(found, cards_in_shop(queue, queue_size))
+  Setup { found, queue, job: Job { number, par } }
+}
+
+fn is_rightly_marked(queue: Queue, place: Place) -> Bool {
+  card = queue[place].words
+  if not queue[place].is_forger() { return read_card(as_made(), card).is_restored }
+  can_restore_together([card]) and not can_restore_together(cards_in_shop(queue, place))
+}
+
+pub fn cards_in_shop(queue: Queue, served: Int) -> List<List<Text>> {
+  shop(queue, served).map(place => copy queue[place].words)
+}
