@@ -13,6 +13,7 @@ pub type Command =
   | undo
   | cards
   | ask(List<Text>)
+  | refuse
   | help
   | quit
 
@@ -46,6 +47,7 @@ pub fn parse(line: Str) -> Command {
     ("undo" | "u", []) => :undo
     ("cards" | "card" | "c", []) => :cards
     ("ask", typed) => ask(typed)
+    ("refuse", []) => :refuse
     ("help" | "?", _) => :help
     ("quit" | "exit", []) => :quit
     (name, []) if Lever.from_name(name) is some(lever) => :listen(:lever(lever))

@@ -47,6 +47,7 @@ test "each command has its long name and its short ones" {
     ("solder a1 b; s a1 b", Command.solder(:face(:a1), :drum(:boot))),
     ("undo; u", Command.undo),
     ("cards; card; c", Command.cards),
+    ("refuse; REFUSE", Command.refuse),
     ("help; ?; help solder", Command.help),
     ("quit; exit", Command.quit),
   )

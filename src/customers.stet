@@ -1,5 +1,7 @@
 // The people who bring their cards back.
 import ./drums { Face }
+import ./reading { can_say }
+import ./wiring { Wiring }
 
 // `words` is the card. `printed_by` is the route that printed it, and any route with the same words
 // restores it. A forgery has no such route.
@@ -25,7 +27,21 @@ pub fn Customer.card(self) -> Text { @words.join(" ") }
 
 pub fn Customer.is_forger(self) -> Bool { @printed_by is none }
 
-// Those whose cards are pinned up once `served` have left, and the one who is then at the counter.
+// Once `served` customers have left, this one's card is pinned up, or they're at the counter.
+pub spec fn is_in_shop(queue: Queue, served: Int, place: Place) -> Bool {
+  place == served or (place < served and not queue[place].is_forger())
+}
+
+// All the cards in the shop hold at once.
+pub spec fn restores_shop(wiring: Wiring, queue: Queue, served: Int) -> Bool {
+  every place: Place {
+    if is_in_shop(queue, served, place) { can_say(wiring, queue[place].words) }
+  }
+}
+
 pub fn shop(queue: Queue, served: Int) -> List<Place> {
+  claim every place: Place { result.has(place) == is_in_shop(queue, served, place) }
+  claim every at in 1..result.size { result[at - 1] < result[at] }
+
   places.filter(place => place == served or (place < served and not queue[place].is_forger()))
 }

@@ -3,11 +3,11 @@ part turn_rules, promises
 
 import random
 import ./commands { Command }
-import ./customers { Customer, Place, Queue, places, queue_size }
+import ./customers { Customer, Place, Queue, is_in_shop, places, queue_size, restores_shop, shop }
 import ./drums { Drum, Face }
 import ./reading { Reading, can_say, is_best_reading, read_card }
 import ./routes { Saying, Source, follows_wiring, is_finished }
-import ./setup { Setup }
+import ./setup { Setup, could_be_served }
 import ./thoughts
 import ./voice
 import ./wiring { Lug, Wire, Wiring, all_lugs, as_made, lists_every_lug, makers_wire, same_wires }
@@ -29,6 +29,10 @@ pub type Event =
   | asked(List<Text>, Reading)
   | spoiled(Place)
   | satisfied(Place)
+  | owned_up(Place)
+  | protested(Place)
+  | nobody_to_refuse
+  | only_for_jobs
   | all_restored
   | good_as_new
   | farewell
@@ -36,6 +40,7 @@ pub type Event =
 type CustomerCount = Int where 0 <= it <= queue_size
 
 // `events` is what happened in the latest turn, and `heard` is the faces whose words are known.
+// `served` counts all who have left, forgers included.
 pub type Game {
   pub readonly setup: Setup,
   pub readonly wiring: Wiring,
@@ -65,7 +70,7 @@ pub fn Game.new(take setup: Setup, seed: Int) -> Game {
 }
 
 // Those whose cards are pinned up, and the one at the counter.
-fn Game.shop(self) -> List<Place> { places.filter(place => place <= @served) }
+fn Game.shop(self) -> List<Place> { shop(@setup.queue, @served) }
 
 pub fn Game.customer(self, place: Place) -> read Customer { @setup.queue[place] }
 
@@ -84,10 +89,12 @@ pub fn Game.play(edit self, command: Command) {
   // Only a solder notes where a wire led, and an undo uses up the latest note.
   claim @earlier_wires == earlier_wires_after(old self, command)
 
-  // A turn that moves no wire does what was asked, and nothing else.
-  claim if not moves_wire(old self, command) { answers(@events, command, @served) }
+  // A turn that moves no wire and sends nobody away does what was asked, and nothing else.
+  claim if not moves_wire(old self, command) and not sends_away(old self, command) {
+    answers(@events, command, @setup, @served)
+  }
 
-  // A turn that moves one says which, and reports all that came of it.
+  // A turn that moves a wire says which, and reports all that came of it.
   claim if moves_wire(old self, command) {
     @events.first() is some(:rewired(lug, was))
       and lug == moved_lug(old self, command)
@@ -95,8 +102,16 @@ pub fn Game.play(edit self, command: Command) {
       and reports_change(@events, @setup.queue, old @wiring, @wiring, old @served, @served)
   }
 
-  // Customers leave only when a wire moves, and then all who can do so. None comes back.
-  claim if moves_wire(old self, command) { is_settled(self) } else { @served == old @served }
+  // A forger who is refused owns up, and the turn reports all who come and go after that.
+  claim if sends_away(old self, command) { reports_refusal(@events, old @served, @served) }
+
+  // Customers leave only in those two kinds of turn, and then all who can do so. None comes back.
+  claim if moves_wire(old self, command) or sends_away(old self, command) {
+    is_settled(self)
+  } else {
+    @served == old @served
+  }
+
   claim @served >= old @served
 
   // The only recursion is the search for a card, which goes no deeper than one winding.
@@ -120,6 +135,8 @@ pub fn Game.play(edit self, command: Command) {
     }
     :cards => for place in @shop() { @read_out(place) }
     :ask(words) => @try_words(words)
+    :refuse if @setup.job is none => @events.push(:only_for_jobs)
+    :refuse => @refuse()
     :help => @events.push(:help)
     :quit => {
       @say(:lever(:bow))
@@ -137,7 +154,7 @@ fn Game.rewire(edit self, lug: Lug, wire: Wire) {
   @wiring.connect(lug, wire)
   for at, place in @shop() {
     invariant @events.first() == :rewired(lug, was: earlier.wire(lug))
-    invariant reports_cards(@events, @setup.queue, earlier, @wiring, at)
+    invariant reports_cards(@events, @setup.queue, earlier, @wiring, @shop()[..at])
     invariant every event in @events { event is :rewired(_, _) | :spoiled(_) | :read(_, _) }
 
     @report_change(place, read_card(earlier, @customer(place).words))
@@ -155,8 +172,17 @@ fn Game.report_change(edit self, place: Place, earlier: Reading) {
   @read_out(place)
 }
 
-// A customer leaves only once every card in the shop is restored, so that a repair which spoils
-// an older card has to be put right. The next card may be restored already.
+fn Game.refuse(edit self) {
+  place = Place.of(@served) else return @events.push(:nobody_to_refuse)
+  if not @customer(place).is_forger() { return @events.push(:protested(place)) }
+  @events = [:owned_up(place)]
+  @served += 1
+  @admit(place + 1)  // The last customer is never a forger.
+  @serve_customers()
+}
+
+// A customer leaves happy only once every card in the shop is restored, so that a repair which
+// spoils an older card has to be put right. The next card may be restored already.
 fn Game.serve_customers(edit self) {
   proved require reports_customers(@events, @served, @served)
 

@@ -1,3 +1,5 @@
+import arrays
+import ./cast
 import ./commands { parse }
 import ./drums { Lever }
 import ./story
@@ -175,4 +177,68 @@ test "every solder and cut can be typed" {
       expect parse("solder {name} {drum.title}") == :solder(lug, :drum(drum))
     }
   }
+}
+
+const tall_sailor: List<Face> = [:a4, :c1, :d2, :e2, :f3]
+const tall_duck: List<Face> = [:a1, :b1, :c1, :d2, :i4, :f1]
+const patient_goat: List<Face> = [:a4, :c1, :d3, :e5]
+const goat_in_a_hat: List<Face> = [:a4, :c1, :d2, :e5, :f5]
+const grow_old: List<Face> = [:a2, :b4, :j3, :f2]
+
+// A job that begins with these cards, where the rest wait on J3. Only that and the crank are loose.
+fn own_job(routes: [List<Face>], forger: Place?) -> Setup? {
+  var found = as_made()
+  found.connect(:lever(:crank), :loose)
+  found.connect(:face(:j3), :loose)
+  queue = arrays.map(places, place => {
+    cast.visitors[place].bringing(routes.get(place) else grow_old, is_forged: forger == place)
+  })
+
+  Setup.of_job(1, found, queue)
+}
+
+// The first card of that job is pinned, and the second is at the counter.
+fn at_second_card(routes: [List<Face>], forger: Place?) -> Game {
+  var game = Game.new(own_job(routes, forger) else panic("the cards are rightly marked"), seed: 1)
+  game.enter("solder crank a")
+  expect game.served == 1
+  game
+}
+
+test "a forgery is restored only by spoiling a pinned card, and its forger can be refused" {
+  var game = at_second_card([tall_sailor, tall_duck, patient_goat], forger: 1)
+  game.enter("solder j3 f")
+  expect game.wiring == as_made()
+  game.enter("solder D2 I")
+  expect is_restored(game.wiring, game.customer(1)) and game.events.has(:spoiled(0))
+  expect game.served == 1
+
+  // The next card is restored, but its customer has to wait for the spoiled one.
+  game.enter("refuse")
+  expect game.events is [:owned_up(1), :arrived(2), :read(2, reading)] and reading.is_restored
+  expect game.wiring.wire(:face(:d2)) == :drum(:inkwell) and game.shop() == [0, 2]
+}
+
+test "a forger gets no bow, and the next customer leaves at once if every card is restored" {
+  var game = at_second_card([tall_sailor, tall_duck, patient_goat], forger: 1)
+  game.enter("refuse")
+  expect game.events
+    is [:owned_up(1), :arrived(2), :read(2, _), :satisfied(2), :said(_), :arrived(3), :read(3, _)]
+}
+
+test "a card that another route could restore won't do as a forgery, or as an honest card" {
+  expect own_job([patient_goat, goat_in_a_hat], forger: 1) is none
+  expect own_job([patient_goat, goat_in_a_hat], forger: none) is none
+}
+
+test "an honest customer protests and stays" {
+  var game = at_second_card([tall_sailor], forger: none)
+  game.enter("refuse; refuse")
+  expect game.events == [:protested(1)] and game.served == 1
+}
+
+test "the gauge passes over a forgery" {
+  var game = at_second_card([tall_sailor, tall_duck], forger: 1)
+  game.enter("cut b1; cut a3")  // B1 is in the forgery's way, and A3 is in nobody's.
+  expect game.sayings(:gauge)[0].ends_with(" ANCHOR I FEAR")
 }

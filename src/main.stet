@@ -3,15 +3,17 @@ import cli
 import io
 import ./commands { Command }
 import ./game { Game }
-import ./setup { Setup }
+import ./jobs
+import ./setup { JobNumber, Setup }
 import ./view
 
 // Repair a fairground oracle by rewiring its phrase drums.
 data Options {
-  seed: Int?,  // make the drums spin the same way each time
+  job: JobNumber?,  // play that job in place of the story
+  seed: Int?,       // make the drums spin the same way each time
 }
 
-Options is cli.Cli { seed as "--seed N" }
+Options is cli.Cli { job as "--job N", seed as "--seed N" }
 
 fn show(game: Game) {
   for line in view.turn_lines(game) { Console.print(line) }
@@ -33,8 +35,9 @@ fn next_command(edit input: io.Reader) -> Command {
 
 fn main() -> u8 {
   options = cli.read<Options>("resolder") catch e { return cli.report(e) }
+  setup = if options.job is some(number) { jobs.numbered(number) } else { Setup.of_story() }
   seed = options.seed else Random.below(Int.max_value())
-  var game = Game.new(Setup.of_story(), seed), input = io.stdin()
+  var game = Game.new(setup, seed), input = io.stdin()
   show(game)
   loop {
     command = next_command(edit input) catch e { return io.report(2, "resolder: {e}") }

@@ -2,9 +2,11 @@
 import server/scenarios { becomes_true, run_command, start_command }
 import ./customers { Place }
 import ./drums { Drum, Face }
+import ./jobs
 import ./model { letter, lug_text, wire_text }
 import ./player { Player }
 import ./routes { Source }
+import ./setup { JobNumber }
 import ./story
 import ./wiring { Lug, Wire, all_lugs, makers_wire }
 
@@ -109,6 +111,31 @@ test "words that just fit one winding are told that they lack the bell" with sce
   with_tool(() => {
     expect sitting("solder d1 d\nsolder e1 bell\n{ask}").contains("She can say that.")
     expect sitting("solder d1 d\n{ask}").contains("it isn't a fortune until the bell rings")
+  })
+}
+
+test "only the jobs from 1 to 9999 can be taken" with scenarios {
+  value = each("0", "10000", "x", "-1", "1.5", "99999999999999999999", "")
+  with_tool(() => {
+    result = run_command("--job {value}")
+    expect result.exit_code == 2 and result.stdout == "" and result.stderr.contains("--job")
+  })
+}
+
+fn job_sitting(number: Int, input: Str, seed: Int = 1) -> Text {
+  result = run_command("--job {number} --seed {seed}", input: input)
+  expect result.exit_code == 0 and result.stderr == ""
+  result.stdout
+}
+
+fn par_of(number: JobNumber) -> Int { jobs.numbered(number).job?.par else panic("it's a job") }
+
+test "a job opens with its par and a warning" with scenarios {
+  number = each(1, 12, 9999)
+  with_tool(() => {
+    printed = job_sitting(number, "")
+    expect printed.contains("\nJob {number}. Par is {par_of(number)}.\n")
+    expect printed.contains("Beware of forgers.")
   })
 }
 

@@ -54,7 +54,8 @@ spec fn wire_before(changes: [(Lug, Wire)], lug: Lug, now: Wire) -> Wire {
   wire_before(changes[..changes.size - 1], lug, if changed == lug { was } else { now })
 }
 
-// Whatever the mess, soldering each wire as its maker did restores every card and serves everyone.
+// Whatever the mess, soldering each wire as its maker did restores every honest card, and refusing
+// whoever is then left waiting empties the queue.
 pub fn any_mess_can_be_won(take game: Game) -> Bool {
   claim result
   claim terminates
@@ -72,5 +73,12 @@ pub fn any_mess_can_be_won(take game: Game) -> Bool {
   proof lists_every_lug()
   proof same_wires(game.wiring, as_made())
 
-  game.setup.queue.all(customer => is_restored(game.wiring, customer)) and game.served == queue_size
+  while game.served < queue_size {
+    invariant game.wiring == as_made() and is_settled(game)
+    decreases queue_size - game.served
+
+    game.play(:refuse)
+  }
+
+  game.setup.queue.all(customer => customer.is_forger() or is_restored(game.wiring, customer))
 }

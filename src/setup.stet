@@ -1,5 +1,5 @@
 // What a sitting starts with, in the story or in a job.
-import ./customers { Place, Queue, places, queue_size, shop }
+import ./customers { Place, Queue, places, queue_size, restores_shop, shop }
 import ./plans { can_restore_together, fewest_solders }
 import ./reading { can_say, read_card }
 import ./story
@@ -11,7 +11,25 @@ pub data Job { number: JobNumber, par: Int }
 
 // `job` is none in the story.
 pub type Setup { pub readonly found: Wiring, pub readonly queue: Queue, pub readonly job: Job? }
-  claim every customer in @queue { customer.is_forger() or can_say(as_made(), customer.words) }
+  // A card is forged just when no wiring could restore it together with the honest ones before it.
+  claim every place: Place {
+    @queue[place].is_forger() == not could_be_served(@queue, place)
+  }
+
+  // The maker's wiring says every honest card, and some wiring says each forgery.
+  claim restores_shop(as_made(), @queue, queue_size)
+  claim every place: Place {
+    any wiring: Wiring { can_say(wiring, @queue[place].words) }
+  }
+
+  // Forgers come only in jobs, and never first or last.
+  claim every place: Place {
+    if @queue[place].is_forger() { @job is not none and 0 < place < queue_size - 1 }
+  }
+
+pub spec fn could_be_served(queue: Queue, place: Int) -> Bool {
+  any wiring: Wiring { restores_shop(wiring, queue, place) }
+}
 
 pub fn Setup.of_story() -> Setup { Setup { found: as_found(), queue: story.queue, job: none } }
 

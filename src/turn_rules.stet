@@ -7,24 +7,20 @@ spec fn is_truthful(event: Event, queue: Queue, wiring: Wiring) -> Bool {
     :read(place, reading) => is_best_reading(reading, wiring, queue[place].words)
     :asked(words, reading) => is_best_reading(reading, wiring, words)
     :spoiled(place) => not can_say(wiring, queue[place].words)
-    :satisfied(place) => restores_cards(queue, wiring, place + 1)
-    :all_restored => restores_cards(queue, wiring, queue_size)
+    :satisfied(place) => restores_shop(wiring, queue, place) and not queue[place].is_forger()
+    :owned_up(place) => not could_be_served(queue, place)
+    :protested(place) => could_be_served(queue, place)
+    :all_restored => restores_shop(wiring, queue, queue_size)
     :good_as_new => wiring == as_made()
     :welcome | :first_steps | :help | :drums | :probed_drum(_) | :probed_lug(_) => true
     :rewired(_, _) | :left_alone(_) | :nothing_to_undo | :arrived(_) | :farewell => true
-  }
-}
-
-// The cards of the first `count` customers all hold at once.
-spec fn restores_cards(queue: Queue, wiring: Wiring, count: Int) -> Bool {
-  every place: Place {
-    if place < count { can_say(wiring, queue[place].words) }
+    :nobody_to_refuse | :only_for_jobs => true
   }
 }
 
 // Nobody is kept waiting while every card in the shop is restored.
 spec fn is_settled(game: Game) -> Bool {
-  game.served == queue_size or not restores_cards(game.setup.queue, game.wiring, game.served + 1)
+  game.served == queue_size or not restores_shop(game.wiring, game.setup.queue, game.served)
 }
 
 spec fn wire_after_command(game: Game, command: Command, lug: Lug) -> Wire {
@@ -50,6 +46,14 @@ spec fn moves_wire(game: Game, command: Command) -> Bool {
   }
 }
 
+// The command is a refusal, and no wiring could restore the card at the counter with the pinned
+// ones.
+spec fn sends_away(game: Game, command: Command) -> Bool {
+  command is :refuse
+    and game.served < queue_size
+    and not could_be_served(game.setup.queue, game.served)
+}
+
 spec fn is_saying_from(event: Event, source: Source) -> Bool {
   event is :said(saying) and saying.source == source
 }
@@ -59,7 +63,7 @@ spec fn is_reading_of(event: Event, place: Place) -> Bool {
 }
 
 // The events of a turn that moves no wire. That each of them is true is left to `is_truthful`.
-spec fn answers(events: [Event], command: Command, served: Int) -> Bool {
+spec fn answers(events: [Event], command: Command, setup: Setup, served: Int) -> Bool {
   match command {
     :listen(source) => events is [event] and is_saying_from(event, source)
     :drums => events is [:drums]
@@ -67,9 +71,12 @@ spec fn answers(events: [Event], command: Command, served: Int) -> Bool {
     :probe_lug(lug) => events is [:probed_lug(probed)] and probed == lug
     :solder(lug, _) => events is [:left_alone(left)] and left == lug
     :undo => events is [:nothing_to_undo]
-    :cards => events.size == min(served + 1, queue_size)
-      and every at, event in events { is_reading_of(event, at) }
+    :cards => events.size == shop(setup.queue, served).size
+      and every at, event in events { is_reading_of(event, shop(setup.queue, served)[at]) }
     :ask(words) => events is [:asked(tried, _)] and tried == words
+    :refuse if setup.job is none => events is [:only_for_jobs]
+    :refuse if served == queue_size => events is [:nobody_to_refuse]
+    :refuse => events is [:protested(place)] and place == served
     :help => events is [:help]
     :quit => events is [thanks, :farewell] and is_saying_from(thanks, :lever(:bow))
   }
@@ -92,26 +99,37 @@ spec fn reports_change(
 ) -> Bool {
   opaque
 
-  reports_cards(events, queue, before, after, were_served + 1)
+  reports_cards(events, queue, before, after, shop(queue, were_served))
     and reports_customers(events, were_served, served)
     and events.has(:good_as_new) == (after == as_made())
     and events.last() is some(last)
     and is_saying_from(last, :lever(:gauge))
 }
 
-// Of the first `count` cards, each one that the change spoiled is called spoiled, and no other is.
-// Each is read out if it has a new verdict, or if the machine now gets a different way through it.
+// The events of a turn that sent away the forger at this place.
+spec fn reports_refusal(events: [Event], forger: Int, served: Int) -> Bool {
+  opaque
+
+  events.first() is some(:owned_up(place))
+    and place == forger
+    and forger < served
+    and reports_customers(events, forger + 1, served)
+}
+
+// Of the cards at these places, each one that the change spoiled is called spoiled, and no other
+// is. Each is read out if it has a new verdict, or if the machine now gets a different way through
+// it.
 spec fn reports_cards(
   events: [Event],
   queue: Queue,
   before: Wiring,
   after: Wiring,
-  count: Int,
+  present: [Place],
 ) -> Bool {
   every place: Place {
     was = read_card(before, queue[place].words)
     now = read_card(after, queue[place].words)
-    is_present = place < count
+    is_present = present.has(place)
     has_changed = now.is_restored != was.is_restored or (not now.is_restored and now != was)
     events.has(:spoiled(place)) == (is_present and was.is_restored and not now.is_restored)
       and if is_present and has_changed { reads_out(events, place) }
@@ -124,11 +142,15 @@ spec fn reports_customers(events: [Event], were_served: Int, served: Int) -> Boo
   events.has(:all_restored) == (were_served < served and served == queue_size)
     and events.count(event => is_saying_from(event, :lever(:bow))) == served - were_served
     and every place: Place {
-      has_arrived = were_served < place <= served
+      has_arrived = were_served < place <= served or follows_forger(events, place)
       events.has(:satisfied(place)) == (were_served <= place < served)
         and events.has(:arrived(place)) == has_arrived
         and if has_arrived { reads_out(events, place) }
     }
+}
+
+spec fn follows_forger(events: [Event], place: Place) -> Bool {
+  events.first() is some(:owned_up(forger)) and place == forger + 1
 }
 
 spec fn reads_out(events: [Event], place: Place) -> Bool {

@@ -10,12 +10,18 @@ import ./wiring { Lug, Wire }
 
 const width = 76
 
-const welcome = """
-  RESOLDER THE FORTUNE MACHINE
+const title = "RESOLDER THE FORTUNE MACHINE"
 
+const welcome = """
   Madame Voltana told fortunes on the pier for sixty years. Now she is on your workbench with her back off. Inside are ten drums of phrases, A to J, and from every phrase a wire runs to the drum that speaks next, or to the bell that ends the saying. At least, it used to.
 
   The lettering has worn away, so you only learn a phrase by hearing it. Her gauge tells you which drum hurts, as well as it can through those same wires.
+  """
+
+const job_briefing = """
+  Madame Voltana is back on your workbench, and seven customers are on their way. Each solder that moves a wire costs 1 point, and low is good. Par is the fewest solders that restore all the honest cards at once, by any routes.
+
+  Beware of forgers. One or two of the cards can't be restored together with those that are pinned up, however you wire her. Type refuse to turn a forger away, but refusing an honest customer costs 3 points.
   """
 
 const first_steps = """
@@ -52,7 +58,10 @@ pub fn turn_lines(game: Game) -> List<Text> {
 
 fn event_lines(game: Game, event: Event) -> List<Text> {
   match event {
-    :welcome => prose(welcome)
+    :welcome => match game.setup.job {
+      some(job) => prose("{title}\n\nJob {job.number}. Par is {job.par}.\n\n{job_briefing}")
+      none => prose("{title}\n\n{welcome}")
+    }
     :first_steps => prose(first_steps)
     :help => help.lines().map(line => "  {line}")
     :said(saying) => [stage_direction(saying.source)] + speech(saying)
@@ -72,7 +81,10 @@ fn event_lines(game: Game, event: Event) -> List<Text> {
     :spoiled(place) => prose(
       "A pin drops. That has spoiled the card of {game.customer(place).title}, and nobody will leave happy until it's put right."
     )
-    :satisfied(place) => prose(game.customer(place).parting)
+    :satisfied(place) | :owned_up(place) => prose(game.customer(place).parting)
+    :protested(place) => prose(game.customer(place).protest)
+    :nobody_to_refuse => prose("There's nobody at the counter.")
+    :only_for_jobs => prose("That's for jobs. To take one, start again with --job 1.")
     :all_restored => prose(finale)
     :good_as_new =>
       prose("A hum that you'd stopped noticing dies away. Every wire is where her maker left it.")
