@@ -14,6 +14,7 @@ pub type Command =
   | cards
   | ask(List<Text>)
   | refuse
+  | score
   | help
   | quit
 
@@ -48,6 +49,7 @@ pub fn parse(line: Str) -> Command {
     ("cards" | "card" | "c", []) => :cards
     ("ask", typed) => ask(typed)
     ("refuse", []) => :refuse
+    ("score", []) => :score
     ("help" | "?", _) => :help
     ("quit" | "exit", []) => :quit
     (name, []) if Lever.from_name(name) is some(lever) => :listen(:lever(lever))

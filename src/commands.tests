@@ -48,6 +48,7 @@ test "each command has its long name and its short ones" {
     ("undo; u", Command.undo),
     ("cards; card; c", Command.cards),
     ("refuse; REFUSE", Command.refuse),
+    ("score", Command.score),
     ("help; ?; help solder", Command.help),
     ("quit; exit", Command.quit),
   )

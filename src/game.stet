@@ -7,7 +7,7 @@ import ./customers { Customer, Place, Queue, is_in_shop, places, queue_size, res
 import ./drums { Drum, Face }
 import ./reading { Reading, can_say, is_best_reading, read_card }
 import ./routes { Saying, Source, follows_wiring, is_finished }
-import ./setup { Setup, could_be_served }
+import ./setup { Job, Setup, could_be_served }
 import ./thoughts
 import ./voice
 import ./wiring { Lug, Wire, Wiring, all_lugs, as_made, lists_every_lug, makers_wire, same_wires }
@@ -32,12 +32,18 @@ pub type Event =
   | owned_up(Place)
   | protested(Place)
   | nobody_to_refuse
+  | score(Job)
   | only_for_jobs
   | all_restored
   | good_as_new
   | farewell
 
 type CustomerCount = Int where 0 <= it <= queue_size
+
+table Charge    | points: u8 {
+  solder        | 1
+  wrong_refusal | 3
+}
 
 // `events` is what happened in the latest turn, and `heard` is the faces whose words are known.
 // `served` counts all who have left, forgers included.
@@ -48,6 +54,7 @@ pub type Game {
   pub readonly events: List<Event> = [],
   served: CustomerCount = 0,
   earlier_wires: List<(Lug, Wire)> = [],  // Each change, with where the wire led before it.
+  charges: List<Charge> = [],
   rng: random.Rng,
 }
   claim every event in @events { is_truthful(event, @setup.queue, @wiring) }
@@ -78,6 +85,13 @@ fn Game.unrestored(self) -> List<Customer> {
   @shop()
     .filter(place => not is_restored(@wiring, @customer(place)))
     .map(place => copy @customer(place))
+}
+
+pub fn Game.score(self) -> Size { @charges.sum(charge => Int(charge.points)) }
+
+// The story has no score, and a job's is fixed once its last customer has left.
+fn Game.charge(edit self, charge: Charge) {
+  if @setup.job is not none and @served < queue_size { @charges.push(charge) }
 }
 
 pub fn Game.play(edit self, command: Command) {
@@ -114,6 +128,10 @@ pub fn Game.play(edit self, command: Command) {
 
   claim @served >= old @served
 
+  // The score rises by just what the command costs, and the job stays the same job.
+  claim @score() == (old self).score() + cost_of(old self, command)
+  claim @setup == old @setup
+
   // The only recursion is the search for a card, which goes no deeper than one winding.
   claim never panics except ["deep recursion"]
   claim terminates
@@ -126,6 +144,7 @@ pub fn Game.play(edit self, command: Command) {
     :probe_lug(lug) => @events.push(:probed_lug(lug))
     :solder(lug, wire) if wire == @wiring.wire(lug) => @events.push(:left_alone(lug))
     :solder(lug, wire) => {
+      if wire is not :loose { @charge(:solder) }
       @earlier_wires.push((lug, @wiring.wire(lug)))
       @rewire(lug, wire)
     }
@@ -137,6 +156,7 @@ pub fn Game.play(edit self, command: Command) {
     :ask(words) => @try_words(words)
     :refuse if @setup.job is none => @events.push(:only_for_jobs)
     :refuse => @refuse()
+    :score => @events.push(if @setup.job is some(job) { :score(job) } else { :only_for_jobs })
     :help => @events.push(:help)
     :quit => {
       @say(:lever(:bow))
@@ -174,7 +194,12 @@ fn Game.report_change(edit self, place: Place, earlier: Reading) {
 
 fn Game.refuse(edit self) {
   place = Place.of(@served) else return @events.push(:nobody_to_refuse)
-  if not @customer(place).is_forger() { return @events.push(:protested(place)) }
+  if not @customer(place).is_forger() {
+    @charge(:wrong_refusal)
+    @events.push(:protested(place))
+    return
+  }
+
   @events = [:owned_up(place)]
   @served += 1
   @admit(place + 1)  // The last customer is never a forger.

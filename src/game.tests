@@ -217,6 +217,7 @@ test "a forgery is restored only by spoiling a pinned card, and its forger can b
   game.enter("refuse")
   expect game.events is [:owned_up(1), :arrived(2), :read(2, reading)] and reading.is_restored
   expect game.wiring.wire(:face(:d2)) == :drum(:inkwell) and game.shop() == [0, 2]
+  expect game.score() == 3  // That is for the three solders.
 }
 
 test "a forger gets no bow, and the next customer leaves at once if every card is restored" {
@@ -234,11 +235,20 @@ test "a card that another route could restore won't do as a forgery, or as an ho
 test "an honest customer protests and stays" {
   var game = at_second_card([tall_sailor], forger: none)
   game.enter("refuse; refuse")
-  expect game.events == [:protested(1)] and game.served == 1
+  expect game.events == [:protested(1)] and game.served == 1 and game.score() == 1 + 6
 }
 
 test "the gauge passes over a forgery" {
   var game = at_second_card([tall_sailor, tall_duck], forger: 1)
   game.enter("cut b1; cut a3")  // B1 is in the forgery's way, and A3 is in nobody's.
   expect game.sayings(:gauge)[0].ends_with(" ANCHOR I FEAR")
+}
+
+test "a job can end with a refusal, and its score is then fixed" {
+  routes = List.filled(5, tall_sailor) + [tall_duck, patient_goat]
+  var game = Game.new(own_job(routes, forger: 5) else panic("the duck is forged"), seed: 1)
+  game.enter("solder crank a; refuse")
+  expect game.events.last() == :all_restored and game.score() == 1
+  game.enter("solder j3 f; refuse")
+  expect game.events == [:nobody_to_refuse] and game.score() == 1
 }

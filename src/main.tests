@@ -5,6 +5,7 @@ import ./drums { Drum, Face }
 import ./jobs
 import ./model { letter, lug_text, wire_text }
 import ./player { Player }
+import ./printout { single_spaced }
 import ./routes { Source }
 import ./setup { JobNumber }
 import ./story
@@ -136,6 +137,70 @@ test "a job opens with its par and a warning" with scenarios {
     printed = job_sitting(number, "")
     expect printed.contains("\nJob {number}. Par is {par_of(number)}.\n")
     expect printed.contains("Beware of forgers.")
+  })
+}
+
+test "only a solder that moves a wire and a wrong refusal cost points" with scenarios {
+  number = each(1, 12, 9999)
+  elsewhere = if jobs.numbered(number).found.wire(:face(:a1)) == :drum(:jug) { "I" } else { "J" }
+  (input, score) = each(
+    ("", 0),
+    ("solder A1 {elsewhere}\nsolder A1 {elsewhere}\ncut A1\nundo\nundo\n", 1),
+    ("refuse\nrefuse\n", 6),
+  )
+  with_tool(() => {
+    printed = job_sitting(number, "{input}score\n{every_probe}cards\n")
+    expect printed.contains("\nScore {score}, par {par_of(number)}.\n")
+    expect probed_wires(printed) == probed_wires(job_sitting(number, every_probe))
+    expect not printed.contains("Card 2")
+  })
+}
+
+const every_probe: Text = all_lugs.map(lug => "probe {lug_text(lug)}\n").join("")
+
+fn probed_wires(printed: Str) -> List<Text> {
+  wires = printed.lines().filter_map(line => line.cut_text(" -> ").1.map(wire => copy wire))
+  expect wires.size == all_lugs.size
+  wires
+}
+
+// The solders that par counts, by the model's own search, and then a refusal for each forger.
+fn par_round(number: JobNumber) -> List<Text> {
+  setup = jobs.numbered(number)
+  honest = setup.queue.filter(customer => not customer.is_forger()).map(customer => customer.card())
+  solders = model.fewest_solders(model.wires_of(setup.found), honest) else panic("they're honest")
+  solders + List.filled(7 - honest.size, "refuse")
+}
+
+test "job 12 is done in par, with the same wires and customers whatever the seed" with scenarios {
+  par = par_of(12)
+  queue = jobs.numbered(12).queue
+  input = "{every_probe}{par_round(12).join("\n")}\ncards\nsolder bow bell\nrefuse\nscore\n"
+  with_tool(() => {
+    sittings = [1, 2].map(seed => job_sitting(12, input, seed))
+    expect sittings[0] != sittings[1] and probed_wires(sittings[0]) == probed_wires(sittings[1])
+    for printed in sittings {
+      expect printed.count("DONE") == 1
+      (before, some(after)) = printed.cut_text("\nJOB 12 DONE. Score {par}, par {par}.\n")
+        else panic("the job wasn't done in par")
+      for customer in queue {
+        expect single_spaced(before).contains(customer.arrival)
+        expect single_spaced(before.replace(":", "")).contains("{customer.card()} Madame Voltana")
+        expect after.contains("for {customer.title}: ") == not customer.is_forger()
+      }
+
+      expect after.contains("A curl of smoke.")
+      expect after.contains("There's nobody at the counter.\n\nScore {par}, par {par}.\n")
+    }
+  })
+}
+
+test "in the story, refuse and score only say that they're for jobs" with scenarios {
+  answer = "That's for jobs. To take one, start again with --job 1.\n\n"
+  with_tool(() => {
+    printed = sitting("refuse\nscore\nsolder b1 c\n")
+    expect printed.count(answer) == 2 and printed.replace(answer, "") == sitting("solder b1 c\n")
+    expect sitting("help\n").contains("--job N")
   })
 }
 

@@ -18,12 +18,12 @@ pub fn plans_for(cards: [List<Text>]) -> List<Wiring> {
 pub fn can_restore_together(cards: [List<Text>]) -> Bool { not plans_for(cards).is_empty() }
 
 // This is none if no wiring restores all the cards.
-pub fn fewest_solders(found: Wiring, cards: [List<Text>]) -> Int? {
+pub fn fewest_solders(found: Wiring, cards: [List<Text>]) -> Size? {
   plans_for(cards).map(plan => solders_between(found, plan)).min()
 }
 
 // A wire that ends up loose only needs a cut.
-pub fn solders_between(from: Wiring, to: Wiring) -> Int {
+pub fn solders_between(from: Wiring, to: Wiring) -> Size {
   all_lugs.count(lug => to.wire(lug) != :loose and to.wire(lug) != from.wire(lug))
 }
 

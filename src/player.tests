@@ -246,6 +246,7 @@ fn Player.expect_change(edit self, edit out: Printout, wires: Wires) {
       @expect_arrival(edit out, next)
     } else {
       expect out.prose() == "EVERY CARD IS RESTORED" and out.prose().starts_with("They hang")
+      expect out.prose().contains("--job")
     }
   }
 

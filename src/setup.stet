@@ -7,7 +7,7 @@ import ./wiring { Wiring, as_found, as_made }
 
 pub type JobNumber = Int where 1 <= it <= 9999
 
-pub data Job { number: JobNumber, par: Int }
+pub data Job { number: JobNumber, par: Size }
 
 // `job` is none in the story.
 pub type Setup { pub readonly found: Wiring, pub readonly queue: Queue, pub readonly job: Job? }

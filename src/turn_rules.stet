@@ -14,7 +14,7 @@ spec fn is_truthful(event: Event, queue: Queue, wiring: Wiring) -> Bool {
     :good_as_new => wiring == as_made()
     :welcome | :first_steps | :help | :drums | :probed_drum(_) | :probed_lug(_) => true
     :rewired(_, _) | :left_alone(_) | :nothing_to_undo | :arrived(_) | :farewell => true
-    :nobody_to_refuse | :only_for_jobs => true
+    :nobody_to_refuse | :score(_) | :only_for_jobs => true
   }
 }
 
@@ -54,6 +54,15 @@ spec fn sends_away(game: Game, command: Command) -> Bool {
     and not could_be_served(game.setup.queue, game.served)
 }
 
+spec fn cost_of(game: Game, command: Command) -> Int {
+  if game.setup.job is none or game.served == queue_size { return 0 }
+  match command {
+    :solder(_, :drum(_) | :bell) if moves_wire(game, command) => 1
+    :refuse if not sends_away(game, command) => 3
+    else => 0
+  }
+}
+
 spec fn is_saying_from(event: Event, source: Source) -> Bool {
   event is :said(saying) and saying.source == source
 }
@@ -74,7 +83,8 @@ spec fn answers(events: [Event], command: Command, setup: Setup, served: Int) ->
     :cards => events.size == shop(setup.queue, served).size
       and every at, event in events { is_reading_of(event, shop(setup.queue, served)[at]) }
     :ask(words) => events is [:asked(tried, _)] and tried == words
-    :refuse if setup.job is none => events is [:only_for_jobs]
+    :refuse | :score if setup.job is none => events is [:only_for_jobs]
+    :score => events is [:score(job)] and job == setup.job
     :refuse if served == queue_size => events is [:nobody_to_refuse]
     :refuse => events is [:protested(place)] and place == served
     :help => events is [:help]

@@ -6,6 +6,7 @@ import ./drums { Drum, Face }
 import ./game { Event, Game }
 import ./reading { Reading }
 import ./routes { Saying, Source, spring }
+import ./setup { Job }
 import ./wiring { Lug, Wire }
 
 const width = 76
@@ -32,6 +33,8 @@ const finale = """
   EVERY CARD IS RESTORED
 
   They hang in a row over the bench, all true at once. Outside, the lamps are coming on along the pier. Nobody brought a card for her own voice, though. Stay and mend whatever still hurts, or type quit.
+
+  There are also 9999 numbered jobs, each with its own damage and customers. To take one, start again with --job 1.
   """
 
 const help = """
@@ -45,7 +48,13 @@ const help = """
   undo            take back your last solder or cut
   cards           see how far she gets through each card
   ask WORDS       see whether she could say a fortune of your own
+  refuse          in a job, turn away the customer at the counter
+  score           in a job, see your score and par
   quit            put down the iron
+  """
+
+const jobs_help = """
+  Start with --job N, from 1 to 9999, to play a numbered job in place of the story. Each solder that moves a wire costs 1 point, and refusing an honest customer costs 3. All else is free, but undo gives no points back. Par is the fewest solders that restore all the honest cards at once. A card is forged if no wiring could restore it together with the pinned ones.
   """
 
 // The lines for the latest turn, with a blank line after each event.
@@ -63,7 +72,7 @@ fn event_lines(game: Game, event: Event) -> List<Text> {
       none => prose("{title}\n\n{welcome}")
     }
     :first_steps => prose(first_steps)
-    :help => help.lines().map(line => "  {line}")
+    :help => help.lines().map(line => "  {line}") + [""] + prose(jobs_help)
     :said(saying) => [stage_direction(saying.source)] + speech(saying)
     :drums => Drum.all.flat_map(drum => drum_summary(game, drum))
     :probed_drum(drum) =>
@@ -82,14 +91,32 @@ fn event_lines(game: Game, event: Event) -> List<Text> {
       "A pin drops. That has spoiled the card of {game.customer(place).title}, and nobody will leave happy until it's put right."
     )
     :satisfied(place) | :owned_up(place) => prose(game.customer(place).parting)
-    :protested(place) => prose(game.customer(place).protest)
+    :protested(place) => prose("{game.customer(place).protest} (That costs 3 points.)")
     :nobody_to_refuse => prose("There's nobody at the counter.")
+    :score(job) => [score_line(game.score(), job)]
     :only_for_jobs => prose("That's for jobs. To take one, start again with --job 1.")
-    :all_restored => prose(finale)
+    :all_restored => match game.setup.job {
+      some(job) => job_finale(game.score(), job)
+      none => prose(finale)
+    }
     :good_as_new =>
       prose("A hum that you'd stopped noticing dies away. Every wire is where her maker left it.")
     :farewell => prose("You put down the iron and draw the dust sheet over her.")
   }
+}
+
+fn score_line(score: Int, job: Job) -> Text { "Score {score}, par {job.par}." }
+
+fn job_finale(score: Size, job: Job) -> List<Text> {
+  ["JOB {job.number} DONE. {score_line(score, job)}", ""]
+    + prose("{remark(score - job.par)} The score is final, so tinker as you like, or type quit.")
+}
+
+table remark(over_par: Int) -> Str {
+  0     => "That's par, and it can't be done in less. She'd like it known that she saw this coming."
+  1..=3 => "That's just over par. Her maker would have sniffed, and then asked if you were free on Saturdays."
+  4..=9 => "That's some way over par. She works beautifully, and weighs a little more than she did."
+  else  => "That's far over par. She foresees a long and happy life for whoever sells you solder."
 }
 
 fn card(customer: Customer) -> List<Text> {

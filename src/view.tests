@@ -47,3 +47,15 @@ test "she asks for the bell just when a wire to it is all that's missing" (
   expect printed.contains("until the bell rings") == would_bell_help
   if printed.contains("One winding only turns") { expect route.size > spring }
 }
+
+test "the finale of a job says how the score compares" {
+  (score, comparison) = each(
+    (14, "That's par,"),
+    (15, "That's just over par."),
+    (17, "That's just over par."),
+    (18, "That's some way over par."),
+    (24, "That's far over par."),
+  )
+  lines = job_finale(score, Job { number: 12, par: 14 })
+  expect lines[0] == "JOB 12 DONE. Score {score}, par 14." and lines[2].starts_with(comparison)
+}
