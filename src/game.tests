@@ -2,6 +2,8 @@ import arrays
 import ./cast
 import ./commands { parse }
 import ./drums { Lever }
+import ./jobs
+import ./setup { JobNumber }
 import ./story
 import ./wiring { all_lugs, as_found, makers_wire }
 
@@ -49,6 +51,12 @@ test "a solder that changes nothing leaves nothing to undo" {
 // Their claims are only about calls that return.
 test "the promises return, in a real game" (before: List<Command>, after: List<Command>) {
   var game = story_game()
+  for command in before { game.play(command) }
+  expect undo_takes_back(game, after) and any_mess_can_be_won(game)
+}
+
+test "and in a job" (number: JobNumber, before: List<Command>, after: List<Command>) {
+  var game = Game.new(jobs.numbered(number), seed: 1)
   for command in before { game.play(command) }
   expect undo_takes_back(game, after) and any_mess_can_be_won(game)
 }

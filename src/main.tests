@@ -1,14 +1,14 @@
 // These tests run the real main on a simulated machine.
+import random
 import server/scenarios { becomes_true, run_command, start_command }
-import ./customers { Place }
+import ./customers { Place, Queue }
 import ./drums { Drum, Face }
 import ./jobs
 import ./model { letter, lug_text, wire_text }
 import ./player { Player }
 import ./printout { single_spaced }
 import ./routes { Source }
-import ./setup { JobNumber }
-import ./story
+import ./setup { JobNumber, Setup }
 import ./wiring { Lug, Wire, all_lugs, makers_wire }
 
 fn with_tool(scene: fn()) { scenarios.run(main, autostart: false, scene) }
@@ -217,12 +217,15 @@ type Step =
   | undo
   | cards
   | ask(picks: List<u8>, last_word: Face?)
+  | refuse
+  | score
 
 fn solder_line(lug: Lug, wire: Wire) -> Text {
   if wire is :loose { "cut {lug_text(lug)}" } else { "solder {lug_text(lug)} {wire_text(wire)}" }
 }
 
-fn line_for(step: Step, wires: model.Wires) -> Text {
+fn line_for(step: Step, queue: Queue, wires: model.Wires) -> Text {
+  originals = queue.filter_map(customer => customer.printed_by)
   match step {
     :listen(:lever(lever)) => "listen {lever.name}"
     :listen(:test_lead(drum)) => "listen {letter(drum)}"
@@ -231,13 +234,11 @@ fn line_for(step: Step, wires: model.Wires) -> Text {
     :probe_lug(lug) => "probe {lug_text(lug)}"
     :solder(lug, wire) => solder_line(lug, wire)
     :meddle(place, along, wire) => {
-      route = story.queue[place].printed_by else panic("the story has no forgery")
+      route = originals[place % originals.size]
       solder_line(:face(route[Int(along) % route.size]), wire)
     }
     :mend => {
-      on_cards = story.queue
-        .filter_map(customer => customer.printed_by)
-        .flat_map(route => route.map(face => Lug.face(face)))
+      on_cards = originals.flat_map(route => route.map(face => Lug.face(face)))
       lugs = [Lug.lever(:crank)] + on_cards + all_lugs
       lug = lugs.first_where(lug => wires[lug_text(lug)] != wire_text(makers_wire(lug)))
         else lugs[0]
@@ -245,6 +246,8 @@ fn line_for(step: Step, wires: model.Wires) -> Text {
     }
     :undo => "undo"
     :cards => "cards"
+    :refuse => "refuse"
+    :score => "score"
     :ask(picks, last_word) => {
       words = "{model.walk(wires, picks)} {last_word?.text else ""}".trim()
       "ask {if words.is_empty() { "RAIN" } else { words }}"
@@ -252,13 +255,27 @@ fn line_for(step: Step, wires: model.Wires) -> Text {
   }
 }
 
-// Types each step into the real program, and has the player check the answer.
-fn checked_sitting(steps: [Step], seed: u8) -> Player {
-  process = start_command("--seed {seed}")
+fn checked_sitting(steps: [Step], seed: u8, job: JobNumber? = none) -> Player {
+  check_lines(
+    steps.size,
+    seed,
+    job,
+    (at, player) => line_for(steps[at], player.queue, player.wires),
+  )
+}
+
+// Types each line into the real program, and has the player check the answer.
+fn check_lines(count: Int, seed: u8, job: JobNumber?, line_at: fn(Int, Player) -> Text) -> Player {
+  (option, setup) = match job {
+    some(number) => ("--job {number}", jobs.numbered(number))
+    none => ("", Setup.of_story())
+  }
+
+  process = start_command("--seed {seed} {option}")
   expect becomes_true(1s, () => not process.stdout().is_empty())
-  var player = Player(process.stdout())
-  for at in 0..=steps.size {
-    line = if steps.get(at) is some(step) { line_for(step, player.wires) } else { "quit" }
+  var player = Player(setup, process.stdout())
+  for at in 0..=count {
+    line = if at < count { line_at(at, player) } else { "quit" }
     seen = process.stdout().size
     process.type_text("{line}\n")
     expect becomes_true(1s, () => process.stdout().size > seen)
@@ -292,4 +309,28 @@ test "so does a whole game, with every card spoiled at the end and the work undo
 test "so does a try at a thousand words" with scenarios {
   steps = List.filled(5, Step.mend) + [:ask(List.filled(997, u8(0)), :i1)]
   with_tool(() => { _ = checked_sitting(steps, seed: 0) })
+}
+
+// Each round mends what it can, so that the sitting gets on to the later customers.
+data Round { mended: HeadStart, steps: [Step; 3], refuses: Bool }
+
+test "so does every line of a job" (number: JobNumber, rounds: [Round; 3], seed: u8)
+    with scenarios {
+  steps = rounds.flat_map(round => {
+    List.filled(round.mended, Step.mend)
+      + round.steps
+      + List.filled(Int(round.refuses), Step.refuse)
+  })
+
+  with_tool(() => { _ = checked_sitting(steps + [:cards, :score], seed, number) })
+}
+
+test "any job can be done in par, with its solders in any order" (number: JobNumber, seed: u8)
+    with scenarios {
+  var lines = par_round(number), rng = random.new(seed)
+  rng.shuffle(edit lines[..par_of(number)])
+  with_tool(() => {
+    player = check_lines(lines.size, seed, number, (at, _) => copy lines[at])
+    expect player.served == 7 and player.score == player.par
+  })
 }

@@ -1,25 +1,43 @@
 // A player who keeps their own picture of the wires, and holds every printed line to it.
-import ./customers { Customer }
+import ./customers { Customer, Queue }
 import ./drums { Drum }
 import ./model { Wires, labels_on, letter, phrase, verdict, winding, wires_of, word_count }
 import ./printout { Printout, Speech, single_spaced }
-import ./story
-import ./wiring { as_found, as_made }
+import ./setup { Setup }
+import ./wiring { as_made }
 
 // `past` is all of the wires before each change, and `shown` each card's latest route and its end.
 pub data Player {
+  queue: Queue,
+  job: Int?,
+  par: Int,
   wires: Wires,
   past: List<Wires> = [],
   served: Int = 0,
+  refused: List<Customer> = [],
+  score: Int = 0,
   heard: Set<Text> = Set(),
   shown: Map<Customer, (Speech, Text)> = Map(),
 }
 
-pub fn Player.new(opening: Str) -> Player {
-  var player = Player { wires: wires_of(as_found()) }, out = Printout(opening)
+pub fn Player.new(setup: Setup, opening: Str) -> Player {
+  wires = wires_of(setup.found)
+  made = wires_of(as_made())
+  honest =
+    setup.queue.map(customer => customer.card()).filter(card => verdict(made, card).is_restored)
+  par = model.fewest_solders(wires, honest)?.size else panic("the maker's wiring restores them")
+  var player = Player { queue: setup.queue, job: setup.job?.number, par, wires }
+  var out = Printout(opening)
   expect out.prose() == "RESOLDER THE FORTUNE MACHINE"
-  expect out.prose().starts_with("Madame Voltana") and out.prose().starts_with("The lettering")
-  player.expect_arrival(edit out, story.queue[0])
+  if player.job is some(number) {
+    expect out.prose() == "Job {number}. Par is {par}."
+    expect out.prose().starts_with("Madame Voltana")
+      and out.prose().starts_with("Beware of forgers")
+  } else {
+    expect out.prose().starts_with("Madame Voltana") and out.prose().starts_with("The lettering")
+  }
+
+  player.expect_arrival(edit out, setup.queue[0])
   player.expect_saying(edit out, "gauge")
   expect out.prose().starts_with("Type listen") and out.is_done()
   player
@@ -64,6 +82,9 @@ pub fn Player.expect_answer(edit self, line: Str, printed: Str) {
         none => "She can say that."
       }
     }
+    ["refuse" | "score"] if @job is none => { expect out.prose().starts_with("That's for jobs.") }
+    ["refuse"] => @expect_refusal(edit out)
+    ["score"] => { expect out.prose() == "Score {@score}, par {@par}." }
     ["quit"] => {
       @expect_saying(edit out, "bow")
       expect out.prose().contains("dust sheet")
@@ -74,7 +95,9 @@ pub fn Player.expect_answer(edit self, line: Str, printed: Str) {
   expect out.is_done()
 }
 
-fn Player.shop(self) -> List<Customer> { story.queue.first_items(@served + 1) }
+fn Player.shop(self) -> List<Customer> {
+  @queue.first_items(@served + 1).filter(customer => not @refused.has(customer))
+}
 
 fn Player.is_restored(self, customer: Customer) -> Bool {
   verdict(@wires, customer.card()).is_restored
@@ -200,14 +223,14 @@ fn Player.expect_reading(edit self, edit out: Printout, words: Str) -> Speech {
   speech
 }
 
-fn heading(customer: Customer) -> Text {
-  at = story.queue.find(customer) else panic("every customer is in the queue")
+fn Player.heading(self, customer: Customer) -> Text {
+  at = @queue.find(customer) else panic("every customer is in the queue")
   "Card {at + 1}, for {customer.title}: "
 }
 
 fn Player.expect_card(edit self, edit out: Printout, customer: Customer) {
   speech = @expect_reading(edit out, customer.card())
-  expect speech.heading == heading(customer) + (@progress(customer.card()) else "RESTORED")
+  expect speech.heading == @heading(customer) + (@progress(customer.card()) else "RESTORED")
   @shown[customer] =
     (speech, speech.end(@wires, @wires["crank"]) else panic("it was just followed"))
 }
@@ -225,6 +248,7 @@ fn Player.expect_solder(edit self, edit out: Printout, lug: Str, wire: Str) {
     return
   }
 
+  if wire != "loose" and @served < 7 { @score += 1 }
   @past.push(@wires)
   var wires = copy @wires
   wires[lug] = wire
@@ -238,20 +262,46 @@ fn Player.expect_change(edit self, edit out: Printout, wires: Wires) {
     == "A curl of smoke. The wire from {lug_name(lug)} now {course(wires[lug])}. (Before: {place(before[lug])}.)"
 
   for customer in @shop() { @expect_news(edit out, customer, before) }
-  while @served < story.queue.size and @shop().all(customer => @is_restored(customer)) {
-    expect out.prose() == story.queue[@served].parting
+  @expect_happy_customers(edit out)
+  if wires == wires_of(as_made()) { expect out.prose().ends_with("where her maker left it.") }
+  @expect_saying(edit out, "gauge")
+}
+
+fn Player.expect_happy_customers(edit self, edit out: Printout) {
+  while @served < @queue.size and @shop().all(customer => @is_restored(customer)) {
+    expect out.prose() == @queue[@served].parting
     @served += 1
     @expect_saying(edit out, "bow")
-    if story.queue.get(@served) is some(next) {
+    if @queue.get(@served) is some(next) {
       @expect_arrival(edit out, next)
+    } else if @job is some(number) {
+      expect out.prose() == "JOB {number} DONE. Score {@score}, par {@par}." and @score >= @par
+      expect out.prose().contains("over par") == (@score > @par)
     } else {
       expect out.prose() == "EVERY CARD IS RESTORED" and out.prose().starts_with("They hang")
       expect out.prose().contains("--job")
     }
   }
+}
 
-  if wires == wires_of(as_made()) { expect out.prose().ends_with("where her maker left it.") }
-  @expect_saying(edit out, "gauge")
+// The player tells a forgery from the cards alone.
+fn Player.expect_refusal(edit self, edit out: Printout) {
+  customer = @queue.get(@served) else {
+    expect out.prose() == "There's nobody at the counter."
+    return
+  }
+
+  if model.fewest_solders(@wires, @shop().map(present => present.card())) is not none {
+    expect out.prose() == "{customer.protest} (That costs 3 points.)"
+    @score += 3
+    return
+  }
+
+  expect out.prose() == customer.parting
+  @refused.push(customer)
+  @served += 1
+  @expect_arrival(edit out, @queue[@served])
+  @expect_happy_customers(edit out)
 }
 
 // A card is read out again just when what the player last saw of it needs correcting.
@@ -264,7 +314,7 @@ fn Player.expect_news(edit self, edit out: Printout, customer: Customer, before:
   }
 
   (seen, end) = copy @shown[customer]
-  if out.is_at(heading(customer)) {
+  if out.is_at(@heading(customer)) {
     @expect_card(edit out, customer)
     expect was != now or @shown[customer].0.labels != seen.labels or @shown[customer].1 != end
   } else {
