@@ -221,6 +221,8 @@ fn Game.serve_customers(edit self) {
     decreases queue_size - @served
 
     if not @shop().all(present => is_restored(@wiring, @customer(present))) { return }
+    prove restores_shop(@wiring, @setup.queue, place)
+    prove not @setup.queue[place].is_forger()
     spec earlier = @events
     @events.push(:satisfied(place))
     @served += 1

@@ -72,7 +72,7 @@ test "each card arrives unrestored, and its repairs bring the next customer" {
   place = each(places)
   var game = game_after(place)
   expect game.served == place and game.events.has(:arrived(place))
-  expect not is_restored(game.wiring, story.queue[place])
+  expect not is_restored(game.wiring, story.queue()[place])
   game.enter(repairs[place])
   expect game.events.has(:satisfied(place))
   expect game.events.has(:all_restored) == (place == ada)
@@ -81,7 +81,7 @@ test "each card arrives unrestored, and its repairs bring the next customer" {
 test "a repair that spoils an older card keeps the customer waiting" {
   var game = game_after(4)
   game.enter("solder e5 f")  // This is the wrong GOAT.
-  expect is_restored(game.wiring, story.queue[thrupp]) and game.events.has(:spoiled(pask))
+  expect is_restored(game.wiring, story.queue()[thrupp]) and game.events.has(:spoiled(pask))
   expect game.served == 4
   game.enter("solder c4 i; solder e5 bell")
   expect game.served == 5
@@ -107,7 +107,7 @@ test "any mess can be put right" (commands: List<Command>) {
   var game = story_game()
   for command in commands { game.play(command) }
   for lug in all_lugs { game.play(:solder(lug, makers_wire(lug))) }
-  expect game.served == 7 and story.queue.all(customer => is_restored(game.wiring, customer))
+  expect game.served == 7 and story.queue().all(customer => is_restored(game.wiring, customer))
 }
 
 // The words of each saying in the latest turn that started from this lever.

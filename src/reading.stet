@@ -144,7 +144,7 @@ fn furthest_through(
 }
 
 // A route begins a card when its first face does, and the rest of it begins the rest of the card.
-proof fn first_step(wiring: Wiring, first: Wire, turns: Int, route: [Face], card: [Text]) {
+pub proof fn first_step(wiring: Wiring, first: Wire, turns: Int, route: [Face], card: [Text]) {
   require route.size > 0
 
   spec face = route[0]
@@ -157,4 +157,13 @@ proof fn first_step(wiring: Wiring, first: Wire, turns: Int, route: [Face], card
     == (first == :drum(face.drum)
       and face.words().is_prefix_of(card)
       and begins_card(wiring, next, turns - 1, route[1..], card[face.words().size..]))
+}
+
+pub proof fn speaks_each_face(route: [Face]) {
+  claim spoken(route) == route.flat_map(face => face.words())
+
+  if route.size > 0 {
+    speaks_each_face(route[1..])
+    prove route == [route[0]] + route[1..]
+  }
 }

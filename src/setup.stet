@@ -1,6 +1,6 @@
 // What a sitting starts with, in the story or in a job.
 import ./customers { Place, Queue, places, queue_size, restores_shop, shop }
-import ./plans { can_restore_together, fewest_solders }
+import ./plans { can_restore_together, fewest_solders, says_all, solders_between }
 import ./reading { can_say, read_card }
 import ./story
 import ./wiring { Wiring, as_found, as_made }
@@ -27,11 +27,33 @@ pub type Setup { pub readonly found: Wiring, pub readonly queue: Queue, pub read
     if @queue[place].is_forger() { @job is not none and 0 < place < queue_size - 1 }
   }
 
+  // A job's par is right, and its first card doesn't start restored.
+  claim if @job is some(job) {
+    is_par(job.par, @found, @queue) and not can_say(@found, @queue[0].words)
+  }
+
+// That many solders can restore all the honest cards at once, and no fewer can.
+pub spec fn is_par(par: Int, found: Wiring, queue: Queue) -> Bool {
+  (any wiring: Wiring {
+    restores_shop(wiring, queue, queue_size) and solders_between(found, wiring) == par
+  })
+    and every wiring: Wiring {
+      if restores_shop(wiring, queue, queue_size) { solders_between(found, wiring) >= par }
+    }
+}
+
 pub spec fn could_be_served(queue: Queue, place: Int) -> Bool {
   any wiring: Wiring { restores_shop(wiring, queue, place) }
 }
 
-pub fn Setup.of_story() -> Setup { Setup { found: as_found(), queue: story.queue, job: none } }
+pub fn Setup.of_story() -> Setup {
+  claim never panics
+  claim terminates
+
+  queue = story.queue()
+  prove every place: Place { restores_shop(as_made(), queue, place) }
+  Setup { found: as_found(), queue, job: none }
+}
 
 // Works out par. This is none unless every card is what it's said to be, the first needs some work,
 // and the first and the last are honest.
@@ -44,11 +66,23 @@ pub fn Setup.of_job(number: JobNumber, found: Wiring, take queue: Queue) -> Setu
 }
 
 fn is_rightly_marked(queue: Queue, place: Place) -> Bool {
+  claim result
+    == if queue[place].is_forger() {
+      (any wiring: Wiring { can_say(wiring, queue[place].words) })
+        and not could_be_served(queue, place)
+    } else {
+      can_say(as_made(), queue[place].words)
+    }
+
   card = queue[place].words
   if not queue[place].is_forger() { return read_card(as_made(), card).is_restored }
   can_restore_together([card]) and not can_restore_together(cards_in_shop(queue, place))
 }
 
 pub fn cards_in_shop(queue: Queue, served: Int) -> List<List<Text>> {
+  claim every wiring: Wiring {
+    says_all(wiring, result) == restores_shop(wiring, queue, served)
+  }
+
   shop(queue, served).map(place => copy queue[place].words)
 }

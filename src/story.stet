@@ -2,6 +2,9 @@
 import arrays
 import ./customers { Customer, Queue }
 import ./drums { Face, words_along, words_of }
+import ./reading { can_say, says_card, speaks_each_face }
+import ./routes { is_route, spring, wire_after }
+import ./wiring { Lug, Wiring, as_made, makers_wire }
 
 table Character | title: Str          | year: Int | printed_by: [Face] {
   odell         | "Mrs Odell"         | 1961      | [:a1, :b1, :c1, :d2, :e1, :f1]
@@ -13,14 +16,47 @@ table Character | title: Str          | year: Int | printed_by: [Face] {
   ada           | "Ada Voltan"        | 1948      | [:a3, :b4, :j2, :h4]
 }
 
-pub const queue: Queue = arrays.map(Character.all, character => Customer {
-  title: character.title,
-  year: character.year,
-  arrival: arrival(character),
-  parting: parting(character),
-  words: words_along(character.printed_by),
-  printed_by: character.printed_by,
-})
+pub fn queue() -> Queue {
+  claim every customer in result {
+    not customer.is_forger() and can_say(as_made(), customer.words)
+  }
+
+  arrays.map(Character.all, character => character.customer())
+}
+
+fn Character.customer(self) -> Customer {
+  claim not result.is_forger() and can_say(as_made(), result.words)
+
+  proof makers_wires_say_card(as_made(), self)
+
+  Customer {
+    title: @title,
+    year: @year,
+    arrival: arrival(self),
+    parting: parting(self),
+    words: words_along(@printed_by),
+    printed_by: @printed_by,
+  }
+}
+
+proof fn makers_wires_say_card(wiring: Wiring, character: Character) {
+  require every lug: Lug { wiring.wire(lug) == makers_wire(lug) }
+
+  claim says_card(wiring, character.printed_by, words_along(character.printed_by))
+
+  speaks_each_face(character.printed_by)
+  spec route = character.printed_by
+  prove 0 < route.size <= spring and route[0].drum == :anchor by { cases character }
+  prove every at in 1..spring {
+    if at < route.size { makers_wire(:face(route[at - 1])) == :drum(route[at].drum) }
+  } by {
+    cases character
+    cases at
+  }
+
+  prove is_route(wiring, :drum(:anchor), route)
+  prove wire_after(wiring, :drum(:anchor), route) == :bell by { cases character }
+}
 
 table arrival(character: Character) -> Str {
   :odell     => "Mrs Odell comes in out of the rain and takes a card from behind a photograph in her purse. \"He was five foot four,\" she says, \"but he was standing on the sea wall. Could it still say this?\""
@@ -42,9 +78,9 @@ table parting(character: Character) -> Str {
   :ada       => "Ada listens with her hand flat on the cabinet. \"He can't have known which fortune I'd get,\" she says. Then she looks at the little wire that runs to the Heart, and the phrase that no other card has ever had. \"Oh,\" she says. \"Oh, he did.\""
 }
 
-expect queue.all(customer => customer.words == words_of(customer.card()))
+expect queue().all(customer => customer.words == words_of(customer.card()))
 
-expect queue.map(customer => customer.card()) == [
+expect queue().map(customer => customer.card()) == [
   "SOON YOU WILL MEET A TALL STRANGER BY THE SEA",
   "NEVER TRUST A PATIENT GOAT",
   "BEFORE THE FROST YOU WILL FIND YOUR VERY VERY LONG LOST SISTER IN A HAT",

@@ -27,7 +27,8 @@ test "a complaint names the kind of fault and its drum" (seed: Int) {
 test "a loose crank is felt in the Anchor" {
   var wiring = as_made(), rng = random.new(0)
   wiring.connect(:lever(:crank), :loose)
-  expect meaning(:gauge, condition(wiring, [story.queue[0]], edit rng)).ends_with(" ANCHOR I FEAR")
+  expect meaning(:gauge, condition(wiring, [story.queue()[0]], edit rng))
+    .ends_with(" ANCHOR I FEAR")
 }
 
 test "a sound machine has no complaint" {
@@ -41,5 +42,5 @@ test "each of its thanks is a whole sentence on sound wires" {
 }
 
 expect Drum.all.all(drum => name_of(drum).text == drum.title.upper_ascii())
-expect worst_fault(as_found(), [story.queue[4]]) == :face(:c4)
+expect worst_fault(as_found(), [story.queue()[4]]) == :face(:c4)
 expect worst_fault(as_found(), []) == :face(:a2)
