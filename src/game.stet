@@ -5,12 +5,16 @@ import random
 import ./commands { Command }
 import ./customers { Customer, Place, Queue, is_in_shop, places, queue_size, restores_shop, shop }
 import ./drums { Drum, Face }
+import ./plans { follows_plan, needs_solder, keeps_card_of_plan, solders_between }
 import ./reading { Reading, can_say, is_best_reading, read_card }
 import ./routes { Saying, Source, follows_wiring, is_finished }
 import ./setup { Job, Setup, could_be_served }
 import ./thoughts
 import ./voice
-import ./wiring { Lug, Wire, Wiring, all_lugs, as_made, lists_every_lug, makers_wire, same_wires }
+import ./wiring {
+  Lug, Wire, Wiring, all_lugs, as_made, lists_every_lug, lists_no_lug_twice, makers_wire,
+  same_wires,
+}
 
 // A customer is named by their place in the queue.
 pub type Event =
@@ -66,6 +70,10 @@ fn is_restored(wiring: Wiring, customer: Customer) -> Bool {
 }
 
 pub fn Game.new(take setup: Setup, seed: Int) -> Game {
+  // The seed has no part in these.
+  claim result.setup == old setup and result.wiring == (old setup).found
+  claim result.served == 0 and result.score() == 0
+
   claim never panics except ["deep recursion"]
   claim terminates
 

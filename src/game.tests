@@ -3,7 +3,8 @@ import ./cast
 import ./commands { parse }
 import ./drums { Lever }
 import ./jobs
-import ./setup { JobNumber }
+import ./plans { plans_for }
+import ./setup { JobNumber, cards_in_shop }
 import ./story
 import ./wiring { all_lugs, as_found, makers_wire }
 
@@ -59,6 +60,16 @@ test "and in a job" (number: JobNumber, before: List<Command>, after: List<Comma
   var game = Game.new(jobs.numbered(number), seed: 1)
   for command in before { game.play(command) }
   expect undo_takes_back(game, after) and any_mess_can_be_won(game)
+}
+
+test "so do those about par" (number: JobNumber, commands: List<Command>) {
+  setup = jobs.numbered(number)
+  for plan in plans_for(cards_in_shop(setup.queue, queue_size)) {
+    expect par_can_be_made(setup, 1, plan)
+  }
+
+  finish = all_lugs.map(lug => Command.solder(lug, makers_wire(lug))) + [:refuse, :refuse]
+  expect par_cannot_be_beaten(setup, 1, commands + finish)
 }
 
 test "enough undos put every wire back" (commands: List<Command>) {

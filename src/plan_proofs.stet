@@ -98,3 +98,14 @@ proof fn plan_is_cheapest(lugs: [Lug], found: Wiring, plan: Wiring, wiring: Wiri
 
   if lugs.size > 0 { plan_is_cheapest(lugs[..lugs.size - 1], found, plan, wiring) }
 }
+
+// A route to the bell uses no loose wire, so it doesn't matter where those are run.
+pub proof fn keeps_card_of_plan(plan: Wiring, wiring: Wiring, card: [Text]) {
+  require follows_plan(wiring, plan)
+
+  claim if can_say(plan, card) { can_say(wiring, card) }
+
+  prove every route: List<Face> {
+    if says_card(plan, route, card) { says_card(wiring, route, card) }
+  }
+}

@@ -73,12 +73,177 @@ pub fn any_mess_can_be_won(take game: Game) -> Bool {
   proof lists_every_lug()
   proof same_wires(game.wiring, as_made())
 
-  while game.served < queue_size {
-    invariant game.wiring == as_made() and is_settled(game)
-    decreases queue_size - game.served
+  refuse_the_rest(edit game)
+  game.setup.queue.all(customer => customer.is_forger() or is_restored(game.wiring, customer))
+}
 
-    game.play(:refuse)
+// Soldering the way to any wiring that restores the honest cards, and then refusing whoever is left
+// waiting, finishes a job and costs only those solders. By `is_par`, one such wiring takes just
+// par.
+pub fn par_can_be_made(setup: Setup, seed: Int, target: Wiring) -> Bool {
+  proved require setup.job is not none and restores_shop(target, setup.queue, queue_size)
+
+  claim result
+  claim terminates
+
+  found = setup.found
+  var game = Game.new(setup, seed)
+  prove is_in_shop(setup.queue, 0, 0) and not can_say(game.wiring, game.setup.queue[0].words)
+  prove is_settled(game)
+  for at, lug in all_lugs {
+    invariant game.setup == setup and is_settled(game)
+    invariant every done in all_lugs[..at] {
+      not needs_solder(game.wiring.wire(done), target.wire(done))
+    }
+
+    invariant every other: Lug {
+      game.wiring.wire(other) == found.wire(other) or game.wiring.wire(other) == target.wire(other)
+    }
+
+    invariant game.score()
+      <= all_lugs[..at].count(done => needs_solder(found.wire(done), target.wire(done)))
+
+    wire = target.wire(lug)
+    if needs_solder(game.wiring.wire(lug), wire) { move_wire(edit game, lug, wire) }
   }
 
-  game.setup.queue.all(customer => customer.is_forger() or is_restored(game.wiring, customer))
+  proof lists_every_lug()
+  prove every lug: Lug {
+    all_lugs.has(lug) and not needs_solder(game.wiring.wire(lug), target.wire(lug))
+  }
+
+  prove follows_plan(game.wiring, target)
+  prove every place: Place {
+    if can_say(target, setup.queue[place].words) { can_say(game.wiring, setup.queue[place].words) }
+  } by {
+    keeps_card_of_plan(target, game.wiring, setup.queue[place].words)
+  }
+
+  refuse_the_rest(edit game)
+  game.served == queue_size and game.score() <= solders_between(found, target)
+}
+
+// One turn of the above.
+fn move_wire(edit game: Game, lug: Lug, wire: Wire) {
+  proved require wire != game.wiring.wire(lug)
+
+  claim game.setup == old game.setup and is_settled(game) and game.score() <= (old game).score() + 1
+  claim every other: Lug {
+    game.wiring.wire(other) == if other == lug { wire } else { (old game.wiring).wire(other) }
+  }
+
+  claim terminates
+
+  game.play(:solder(lug, wire))
+}
+
+// With every honest card restored, only a forger is ever left waiting.
+fn refuse_the_rest(edit game: Game) {
+  proved require is_settled(game) and restores_shop(game.wiring, game.setup.queue, queue_size)
+
+  claim game.served == queue_size and game.score() == (old game).score()
+  claim game.wiring == old game.wiring and game.setup == old game.setup
+  claim terminates
+
+  while game.served < queue_size {
+    invariant game.wiring == old game.wiring and game.setup == old game.setup
+    invariant is_settled(game) and game.score() == (old game).score()
+    decreases queue_size - game.served
+
+    prove game.setup.queue[game.served].is_forger()
+    prove sends_away(game, :refuse)
+    game.play(:refuse)
+    proof same_wires(game.wiring, old game.wiring)
+  }
+}
+
+// However a job is played, it's never finished for less than par.
+pub fn par_cannot_be_beaten(setup: Setup, seed: Int, commands: [Command]) -> Bool {
+  claim result
+  claim terminates
+
+  job = setup.job else return true
+  var game = Game.new(setup, seed)
+  prove every lug in all_lugs { not has_new_wire(game, lug) }
+  for command in commands {
+    invariant game.setup.job == job and is_paid_for(game, job.par)
+
+    pay_on(edit game, command, job)
+  }
+
+  game.served < queue_size or game.score() >= job.par
+}
+
+// One turn of the above.
+fn pay_on(edit game: Game, command: Command, job: Job) {
+  proved require game.setup.job == job and is_paid_for(game, job.par)
+
+  claim game.setup.job == job and is_paid_for(game, job.par)
+  claim terminates
+
+  game.play(command)
+  proof {
+    if old game.served < queue_size {
+      spec paid: Lug? = if command is :solder(lug, _) and cost_of(old game, command) == 1 {
+        lug
+      } else {
+        none
+      }
+
+      prove every lug: Lug {
+        if has_new_wire(game, lug) { has_new_wire(old game, lug) or paid == lug }
+      }
+
+      lists_no_lug_twice()
+      at_most_one_more(
+        all_lugs,
+        paid,
+        lug => has_new_wire(old game, lug),
+        lug => has_new_wire(game, lug),
+      )
+      prove all_lugs.count(lug => has_new_wire(game, lug)) <= game.score()
+      if game.served == queue_size {
+        prove game.events.has(:all_restored)
+        prove restores_shop(game.wiring, game.setup.queue, queue_size)
+        prove solders_between(game.setup.found, game.wiring) >= job.par
+        at_most_one_more(
+          all_lugs,
+          none,
+          lug => has_new_wire(game, lug),
+          lug => needs_solder(game.setup.found.wire(lug), game.wiring.wire(lug)),
+        )
+      }
+    }
+  }
+}
+
+// Until the job is done, each lug with a new wire has cost a point.
+spec fn is_paid_for(game: Game, par: Int) -> Bool {
+  if game.served == queue_size { return game.score() >= par }
+  game.score() >= all_lugs.count(lug => has_new_wire(game, lug))
+}
+
+// Its wire takes a solder from where it was found, or did so at a time that undo can go back to.
+spec fn has_new_wire(game: Game, lug: Lug) -> Bool {
+  found = game.setup.found.wire(lug)
+  needs_solder(found, game.wiring.wire(lug))
+    or any change in game.earlier_wires { change.0 == lug and needs_solder(found, change.1) }
+}
+
+proof fn at_most_one_more(
+  lugs: [Lug],
+  extra: Lug?,
+  before: fn(Lug) -> Bool,
+  after: fn(Lug) -> Bool,
+) {
+  require lugs.all_distinct(lug => lug)
+  require every lug in lugs {
+    if after(lug) { before(lug) or extra == lug }
+  }
+
+  claim lugs.count(after) <= lugs.count(before) + Int(extra is some(lug) and lugs.has(lug))
+
+  if lugs.size > 0 {
+    at_most_one_more(lugs[..lugs.size - 1], extra, before, after)
+  }
 }

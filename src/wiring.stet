@@ -48,6 +48,8 @@ pub proof fn lists_every_lug() {
   claim every lug: Lug { all_lugs.has(lug) }
 }
 
+pub proof fn lists_no_lug_twice() { claim all_lugs.all_distinct(lug => lug) }
+
 // Where the machine's maker ran each wire.
 pub table makers_wire(lug: Lug) -> Wire {
   :lever(:crank) => :drum(:anchor)
