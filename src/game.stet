@@ -5,7 +5,7 @@ import random
 import ./commands { Command }
 import ./customers { Customer, Place, Queue, is_in_shop, places, queue_size, restores_shop, shop }
 import ./drums { Drum, Face }
-import ./plans { follows_plan, needs_solder, keeps_card_of_plan, solders_between }
+import ./plans { follows_plan, keeps_card_of_plan, needs_solder, solders_between }
 import ./reading { Reading, can_say, is_best_reading, read_card }
 import ./routes { Saying, Source, follows_wiring, is_finished }
 import ./setup { Job, Setup, could_be_served }
@@ -98,8 +98,12 @@ fn Game.unrestored(self) -> List<Customer> {
 pub fn Game.score(self) -> Size { @charges.sum(charge => Int(charge.points)) }
 
 // The story has no score, and a job's is fixed once its last customer has left.
+fn Game.is_scoring(self) -> Bool { @setup.job is not none and @served < queue_size }
+
 fn Game.charge(edit self, charge: Charge) {
-  if @setup.job is not none and @served < queue_size { @charges.push(charge) }
+  claim @score() - (old self).score() == if @is_scoring() { Int(charge.points) } else { 0 }
+
+  if @is_scoring() { @charges.push(charge) }
 }
 
 pub fn Game.play(edit self, command: Command) {
@@ -160,7 +164,7 @@ pub fn Game.play(edit self, command: Command) {
       some((lug, wire)) => @rewire(lug, wire)
       none => @events.push(:nothing_to_undo)
     }
-    :cards => for place in @shop() { @read_out(place) }
+    :cards => @read_shop()
     :ask(words) => @try_words(words)
     :refuse if @setup.job is none => @events.push(:only_for_jobs)
     :refuse => @refuse()
@@ -188,7 +192,11 @@ fn Game.rewire(edit self, lug: Lug, wire: Wire) {
     @report_change(place, read_card(earlier, @customer(place).words))
   }
 
+  // The news of the cards is complete, and serving customers doesn't change it.
+  spec present = @shop()
+  prove reports_cards(@events, @setup.queue, earlier, @wiring, present)
   @serve_customers()
+  prove reports_cards(@events, @setup.queue, earlier, @wiring, present)
   if @wiring == as_made() { @events.push(:good_as_new) }
   @say(:lever(:gauge))
 }
@@ -229,6 +237,8 @@ fn Game.serve_customers(edit self) {
     decreases queue_size - @served
 
     if not @shop().all(present => is_restored(@wiring, @customer(present))) { return }
+
+    // No wiring restores a forgery with the pinned cards, so this customer is honest.
     prove restores_shop(@wiring, @setup.queue, place)
     prove not @setup.queue[place].is_forger()
     spec earlier = @events
@@ -248,6 +258,14 @@ fn Game.serve_customers(edit self) {
 fn Game.admit(edit self, place: Place) {
   @events.push(:arrived(place))
   @read_out(place)
+}
+
+fn Game.read_shop(edit self) {
+  proved require @events.is_empty()
+
+  claim answers(@events, :cards, @setup, @served)
+
+  for place in @shop() { @read_out(place) }
 }
 
 fn Game.read_out(edit self, place: Place) {

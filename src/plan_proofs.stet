@@ -58,7 +58,6 @@ proof fn route_finishes(
   decreases (turns, count)
 
   if route.first() is some(face) and Int(face) == count - 1 {
-    first_step(wiring, wiring.wire(lug), turns, route, words)
     route_finishes(
       wiring,
       :face(face),
@@ -104,8 +103,4 @@ pub proof fn keeps_card_of_plan(plan: Wiring, wiring: Wiring, card: [Text]) {
   require follows_plan(wiring, plan)
 
   claim if can_say(plan, card) { can_say(wiring, card) }
-
-  prove every route: List<Face> {
-    if says_card(plan, route, card) { says_card(wiring, route, card) }
-  }
 }

@@ -28,11 +28,7 @@ pub fn plans_for(cards: [List<Text>]) -> List<Wiring> {
   claim every wiring: Wiring { follows_any(wiring, result) == says_all(wiring, cards) }
 
   var plans: List<Wiring> = [all_loose()]
-  for at, card in cards {
-    invariant every wiring: Wiring { follows_any(wiring, plans) == says_all(wiring, cards[..at]) }
-
-    plans = with_card(plans, card)
-  }
+  for card in cards { plans = with_card(plans, card) }
 
   plans
 }
@@ -45,12 +41,7 @@ fn with_card(plans: [Wiring], card: [Text]) -> List<Wiring> {
   }
 
   var longer = List<Wiring>()
-  for at, plan in plans {
-    invariant every wiring: Wiring {
-      follows_any(wiring, longer)
-        == (follows_any(wiring, plans[..at]) and can_finish(wiring, :lever(:crank), spring, card))
-    }
-
+  for plan in plans {
     longer.append(extensions(plan, :lever(:crank), spring, card))
   }
 
@@ -60,10 +51,7 @@ fn with_card(plans: [Wiring], card: [Text]) -> List<Wiring> {
 pub fn can_restore_together(cards: [List<Text>]) -> Bool {
   claim result == any wiring: Wiring { says_all(wiring, cards) }
 
-  plans = plans_for(cards)
-  prove every plan in plans { follows_plan(plan, plan) and follows_any(plan, plans) }
-  prove plans.is_empty() or says_all(plans[0], cards)
-  not plans.is_empty()
+  not plans_for(cards).is_empty()
 }
 
 // This is none if no wiring restores all the cards.
@@ -83,7 +71,6 @@ pub fn fewest_solders(found: Wiring, cards: [List<Text>]) -> Size? {
 
   plans = plans_for(cards)
   best = try plans.min_by(plan => solders_between(found, plan))
-  prove follows_plan(best, best) and follows_any(best, plans) and says_all(best, cards)
   prove every wiring: Wiring {
     if says_all(wiring, cards) {
       solders_between(found, best) <= solders_between(found, wiring)

@@ -74,7 +74,8 @@ pub fn any_mess_can_be_won(take game: Game) -> Bool {
   proof same_wires(game.wiring, as_made())
 
   refuse_the_rest(edit game)
-  game.setup.queue.all(customer => customer.is_forger() or is_restored(game.wiring, customer))
+  game.served == queue_size
+    and game.setup.queue.all(customer => customer.is_forger() or is_restored(game.wiring, customer))
 }
 
 // Soldering the way to any wiring that restores the honest cards, and then refusing whoever is left
@@ -88,10 +89,7 @@ pub fn par_can_be_made(setup: Setup, seed: Int, target: Wiring) -> Bool {
 
   found = setup.found
   var game = Game.new(setup, seed)
-  prove is_in_shop(setup.queue, 0, 0) and not can_say(game.wiring, game.setup.queue[0].words)
-  prove is_settled(game)
   for at, lug in all_lugs {
-    invariant game.setup == setup and is_settled(game)
     invariant every done in all_lugs[..at] {
       not needs_solder(game.wiring.wire(done), target.wire(done))
     }
@@ -100,6 +98,7 @@ pub fn par_can_be_made(setup: Setup, seed: Int, target: Wiring) -> Bool {
       game.wiring.wire(other) == found.wire(other) or game.wiring.wire(other) == target.wire(other)
     }
 
+    // Each lug so far has cost a point only if it needed a solder.
     invariant game.score()
       <= all_lugs[..at].count(done => needs_solder(found.wire(done), target.wire(done)))
 
@@ -107,12 +106,10 @@ pub fn par_can_be_made(setup: Setup, seed: Int, target: Wiring) -> Bool {
     if needs_solder(game.wiring.wire(lug), wire) { move_wire(edit game, lug, wire) }
   }
 
-  proof lists_every_lug()
   prove every lug: Lug {
     all_lugs.has(lug) and not needs_solder(game.wiring.wire(lug), target.wire(lug))
   }
 
-  prove follows_plan(game.wiring, target)
   prove every place: Place {
     if can_say(target, setup.queue[place].words) { can_say(game.wiring, setup.queue[place].words) }
   } by {
@@ -150,8 +147,6 @@ fn refuse_the_rest(edit game: Game) {
     invariant is_settled(game) and game.score() == (old game).score()
     decreases queue_size - game.served
 
-    prove game.setup.queue[game.served].is_forger()
-    prove sends_away(game, :refuse)
     game.play(:refuse)
     proof same_wires(game.wiring, old game.wiring)
   }
@@ -164,7 +159,14 @@ pub fn par_cannot_be_beaten(setup: Setup, seed: Int, commands: [Command]) -> Boo
 
   job = setup.job else return true
   var game = Game.new(setup, seed)
-  prove every lug in all_lugs { not has_new_wire(game, lug) }
+
+  // Nothing is owed at the start.
+  proof {
+    prove every lug in all_lugs { not has_new_wire(game, lug) }
+    count_range(all_lugs, lug => has_new_wire(game, lug))
+    prove is_paid_for(game, job.par)
+  }
+
   for command in commands {
     invariant game.setup.job == job and is_paid_for(game, job.par)
 

@@ -162,8 +162,5 @@ pub proof fn first_step(wiring: Wiring, first: Wire, turns: Int, route: [Face], 
 pub proof fn speaks_each_face(route: [Face]) {
   claim spoken(route) == route.flat_map(face => face.words())
 
-  if route.size > 0 {
-    speaks_each_face(route[1..])
-    prove route == [route[0]] + route[1..]
-  }
+  if route.size > 0 { speaks_each_face(route[1..]) }
 }

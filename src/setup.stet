@@ -51,7 +51,6 @@ pub fn Setup.of_story() -> Setup {
   claim terminates
 
   queue = story.queue()
-  prove every place: Place { restores_shop(as_made(), queue, place) }
   Setup { found: as_found(), queue, job: none }
 }
 

@@ -46,16 +46,10 @@ proof fn makers_wires_say_card(wiring: Wiring, character: Character) {
 
   speaks_each_face(character.printed_by)
   spec route = character.printed_by
-  prove 0 < route.size <= spring and route[0].drum == :anchor by { cases character }
+  prove 0 < route.size <= spring and route[0].drum == :anchor
   prove every at in 1..spring {
     if at < route.size { makers_wire(:face(route[at - 1])) == :drum(route[at].drum) }
-  } by {
-    cases character
-    cases at
   }
-
-  prove is_route(wiring, :drum(:anchor), route)
-  prove wire_after(wiring, :drum(:anchor), route) == :bell by { cases character }
 }
 
 table arrival(character: Character) -> Str {
