@@ -18,7 +18,7 @@ pub data Customer {
 pub const queue_size = 7
 
 // A sitting's customers, in the order that they come.
-pub type Queue = [Customer; queue_size]
+pub type Queue = List<Customer> where it.size == queue_size
 pub type Place = Int where 0 <= it < queue_size
 
 pub const places: [Place; queue_size] = [0, 1, 2, 3, 4, 5, 6]

@@ -1,4 +1,3 @@
-import arrays
 import ./cast
 import ./commands { parse }
 import ./drums { Lever }
@@ -209,7 +208,7 @@ fn own_job(routes: [List<Face>], forger: Place?) -> Setup? {
   var found = as_made()
   found.connect(:lever(:crank), :loose)
   found.connect(:face(:j3), :loose)
-  queue = arrays.map(places, place => {
+  queue = places.map(place => {
     cast.visitors[place].bringing(routes.get(place) else grow_old, is_forged: forger == place)
   })
 

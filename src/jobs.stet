@@ -1,5 +1,4 @@
 // Makes a job from its number. Any change to what's drawn here, or to the order, changes every job.
-import arrays
 import random
 import ./cards
 import ./cast
@@ -36,7 +35,7 @@ fn draw_queue(edit rng: random.Rng) -> Queue? {
     if not is_forged { pinned.push(route) }
   }
 
-  arrays.from_list(queue)
+  queue
 }
 
 // No card needs some of the faults mended, so to mend all that she complains of is to miss par.

@@ -1,5 +1,4 @@
 // The story's customers, in the order that they come.
-import arrays
 import ./customers { Customer, Queue }
 import ./drums { Face, words_along, words_of }
 import ./reading { can_say, says_card, speaks_each_face }
@@ -21,7 +20,7 @@ pub fn queue() -> Queue {
     not customer.is_forger() and can_say(as_made(), customer.words)
   }
 
-  arrays.map(Character.all, character => character.customer())
+  Character.all.map(character => character.customer())
 }
 
 fn Character.customer(self) -> Customer {
