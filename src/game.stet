@@ -180,6 +180,7 @@ pub fn Game.play(edit self, command: Command) {
 fn Game.rewire(edit self, lug: Lug, wire: Wire) {
   claim @events.first() == :rewired(lug, was: (old @wiring).wire(lug))
   claim reports_change(@events, @setup.queue, old @wiring, @wiring, old @served, @served)
+  claim is_settled(self)
 
   earlier = @wiring
   @events = [:rewired(lug, was: @wiring.wire(lug))]
@@ -199,6 +200,13 @@ fn Game.rewire(edit self, lug: Lug, wire: Wire) {
   prove reports_cards(@events, @setup.queue, earlier, @wiring, present)
   if @wiring == as_made() { @events.push(:good_as_new) }
   @say(:lever(:gauge))
+
+  // Nor do her closing remarks change any of the news.
+  proof {
+    prove reports_cards(@events, @setup.queue, earlier, @wiring, present)
+    prove every place: Place { not follows_forger(@events, place) }
+    prove reports_customers(@events, old @served, @served)
+  }
 }
 
 fn Game.report_change(edit self, place: Place, earlier: Reading) {
@@ -209,6 +217,14 @@ fn Game.report_change(edit self, place: Place, earlier: Reading) {
 }
 
 fn Game.refuse(edit self) {
+  proved require @events.is_empty() and @setup.job is not none
+
+  claim if sends_away(old self, :refuse) {
+    reports_refusal(@events, old @served, @served) and is_settled(self)
+  } else {
+    answers(@events, :refuse, @setup, @served) and @served == old @served
+  }
+
   place = Place.of(@served) else return @events.push(:nobody_to_refuse)
   if not @customer(place).is_forger() {
     @charge(:wrong_refusal)
