@@ -28,7 +28,7 @@ None.
 - A typed line has no length limit.
 - A later solder can spoil a restored card. That warns that nobody will leave happy, even after all have left, and the story's finale says to mend whatever still hurts, even if nothing does.
 - A job's seven cards are all different, and no name or line comes twice. The first card never starts restored.
-- A customer's name, year and arrival don't depend on whether the card is forged, and a forgery is as long as a real fortune would be.
+- A customer's name, year and arrival don't depend on whether the card is forged. A forgery is as long as a real fortune would be, and goes from drum to drum in an order that real ones do.
 - A card keeps its customer's number, so `cards` skips the number of a forger who has left.
-- A refusal moves no wire, so the gauge doesn't speak after it, and undo doesn't take it back.
-- Her thanks grow fonder with each customer who leaves happy. Forgers don't count.
+- A refusal moves no wire, so the gauge doesn't speak after it, and undo doesn't take it back. An honest customer makes the same protest each time.
+- Her thanks grow fonder with each customer who has left. A forger counts, though there's no bow for one.
