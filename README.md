@@ -73,4 +73,4 @@ These hold for every wiring and every command, in the story and in each job. The
 
 A job is drawn from its number, and drawn again until it passes a proved check: the maker's wiring says each honest card, each forgery can be restored alone but not with the honest cards before it, the first and the last are honest, the first doesn't start restored, and par is at least 10.
 
-The depth of the stack is checked in the searches for a card's routes, which go no further than one winding. The build keeps a few other checks, but they're proved never to fail.
+The depth of the stack is checked in the searches for a card's routes, which go no further than one winding. The build keeps a few other checks. Those in a turn are proved never to fail, and those in making up a job are only tested.
