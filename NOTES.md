@@ -1,7 +1,7 @@
 # Notes
 
 ## Open questions
-None.
+- Should `again` repeat a saying that the wires no longer give? Its ticket repeats the last listen however long ago it was, but rule 1 says that all she says follows the wires as they are now. After `listen d` gives POOR STRANGER IN A HAT, and then `cut D5`, both can't hold. Rule 1 is kept, so she says nothing then. To have the old saying anyway, rule 1 needs an exception.
 
 ## Rules that must always hold
 1. Everything the machine says, whether a fortune, a complaint or its thanks, follows the wires as they are now.
@@ -12,6 +12,8 @@ None.
 6. Whatever mess I make, I can still restore every honest card at once, and finish the story or the job.
 7. From its start, I can finish a job in exactly par, and never in less.
 8. `refuse` sends a customer away just when no wiring could restore their card together with the pinned ones.
+9. `again` moves no wire and costs no points.
+10. With the same `--seed`, typing `again` anywhere in a sitting changes nothing that the other commands print.
 
 ## Other rules
 - One winding turns 12 phrases. A longer route isn't complete, so it restores no card.
@@ -32,3 +34,5 @@ None.
 - A card keeps its customer's number, so `cards` skips the number of a forger who has left.
 - A refusal moves no wire, so the gauge doesn't speak after it, and undo doesn't take it back. An honest customer makes the same protest each time.
 - Her thanks grow fonder with each customer who has left. A forger counts, though there's no bow for one.
+- `again` repeats the latest `listen`, however it was typed, even if it had no phrases. Tries at cards, `ask`, and what she says unasked don't count. It has no short form, and takes no more words.
+- It does so just when the wires, as they are now, give the same phrases and closing sound from the same lever or drum. Otherwise it prints `You wind her back, but her wires have changed and she can't say it now.` The listen is kept, so she says it again once the wires allow.
