@@ -46,3 +46,18 @@ pub spec fn follows_wiring(wiring: Wiring, saying: Saying) -> Bool {
 pub spec fn is_finished(saying: Saying) -> Bool {
   saying.end is not :drum(_) or saying.route.size == spring
 }
+
+// The spring runs down with the same sound whichever drum would have been next.
+pub spec fn sounds_alike(a: Saying, b: Saying) -> Bool {
+  a.source == b.source
+    and a.route == b.route
+    and (a.end is :bell) == (b.end is :bell)
+    and (a.end is :loose) == (b.end is :loose)
+}
+
+// The wires give the same phrases and closing sound from the same start, whatever they once were.
+pub spec fn can_repeat(wiring: Wiring, earlier: Saying) -> Bool {
+  first = first_wire(wiring, earlier.source)
+  is_route(wiring, first, earlier.route)
+    and sounds_alike(earlier, Saying { ..earlier, end: wire_after(wiring, first, earlier.route) })
+}

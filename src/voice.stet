@@ -3,7 +3,8 @@
 import random
 import ./drums { Drum, Face }
 import ./routes {
-  Saying, Source, first_wire, follows_wiring, is_finished, is_route, spring, wire_after,
+  Saying, Source, can_repeat, first_wire, follows_wiring, is_finished, is_route, sounds_alike,
+  spring, wire_after,
 }
 import ./wiring { Wiring }
 
@@ -31,6 +32,33 @@ pub fn speak(
   }
 
   Saying { source, route, end: wire }
+}
+
+// Says an earlier saying once more, with no drum spinning. This is none if the wires have since
+// been moved to give other phrases or another closing sound.
+pub fn repeat(wiring: Wiring, earlier: Saying) -> Saying? {
+  claim (result is not none) == can_repeat(wiring, earlier)
+  claim if result is some(saying) { sounds_alike(saying, earlier) }
+  claim if result is some(saying) and earlier.route.size <= spring {
+    follows_wiring(wiring, saying)
+  }
+
+  claim terminates
+
+  first = first_wire(wiring, earlier.source)
+  var wire = first
+  for at, face in earlier.route {
+    invariant is_route(wiring, first, earlier.route[..at])
+    invariant wire == wire_after(wiring, first, earlier.route[..at])
+
+    if wire != :drum(face.drum) { return none }
+    wire = wiring.wire(:face(face))
+  }
+
+  match (earlier.end, wire) {
+    (:bell, :bell) | (:loose, :loose) | (:drum(_), :drum(_)) => Saying { ..earlier, end: wire }
+    else => none
+  }
 }
 
 // Turns the drum to the next face that the thought has on it. Failing that, the drum spins, and

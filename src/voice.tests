@@ -1,4 +1,4 @@
-import ./wiring { as_found, as_made }
+import ./wiring { Lug, Wire, as_found, as_made }
 
 fn say(wiring: Wiring, source: Source, thought: List<Face> = [], seed: Int = 0) -> Saying {
   var rng = random.new(seed)
@@ -30,4 +30,26 @@ test "a spinning drum shows the face that hasn't been heard" (seed: Int) {
   var rng = random.new(seed)
   heard = Set.of(Face.all.filter(face => face != :f3))
   expect speak(as_made(), :test_lead(:fiddle), [], heard, edit rng).route == [:f3]
+}
+
+test "while no wire moves, any saying can be repeated" (wiring: Wiring, source: Source, seed: Int) {
+  saying = say(wiring, source, seed: seed)
+  expect repeat(wiring, saying) == saying
+}
+
+test "a saying is repeated unless a wire that it ran along has moved" (lug: Lug, wire: Wire) {
+  saying = say(as_made(), :lever(:crank), [:a4, :c1, :d3, :e5])
+  var wiring = as_made()
+  wiring.connect(lug, wire)
+  is_broken = wiring != as_made() and lug is :lever(:crank) | :face(:a4 | :c1 | :d3 | :e5)
+  expect repeat(wiring, saying) == if is_broken { none } else { saying }
+}
+
+test "a saying that ran the spring down is repeated whichever drum would be next" {
+  saying = say(as_found(), :test_lead(:jug), List.filled(11, Face.j1) + [Face.j2])
+  var wiring = as_found()
+  wiring.connect(:face(:j2), :drum(:heart))
+  expect repeat(wiring, saying) == Saying { ..saying, end: :drum(:heart) }
+  wiring.connect(:face(:j2), each(Wire.bell, Wire.loose))
+  expect repeat(wiring, saying) is none
 }
