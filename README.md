@@ -19,6 +19,7 @@ There are ten drums, A to J. From each phrase, one wire runs to the drum that sp
 |-|-|
 | `listen` | hear a fortune. `listen gauge` asks where it hurts, and `listen bow` asks for thanks |
 | `listen D` | start from drum D, to learn the phrases on it |
+| `again` | hear your last listen once more, so long as the wires still give it |
 | `drums` | list the phrases that you've heard |
 | `probe B` | see where drum B's wires lead. `probe B1` and `probe crank` show one wire |
 | `solder B1 D` | move a wire to a drum, or to the bell with `solder B1 bell` |

@@ -6,6 +6,7 @@ import ./wiring { Lug, Wire }
 
 pub type Command =
   | listen(Source)
+  | again
   | drums
   | probe_drum(Drum)
   | probe_lug(Lug)
@@ -37,6 +38,7 @@ pub fn parse(line: Str) -> Command {
     ("listen" | "l", []) => :listen(:lever(:crank))
     ("listen" | "l", [name]) => :listen(source_named(name) else fail Mistake.bad_listen)
     ("listen" | "l", _) => fail Mistake.bad_listen
+    ("again", []) => :again
     ("drums" | "d", []) => :drums
     ("probe" | "p", [name]) if drum_named(name) is some(drum) => :probe_drum(drum)
     ("probe" | "p", [name]) if lug_named(name) is some(lug) => :probe_lug(lug)
@@ -108,6 +110,8 @@ expect parse("  LISTEN   Duck ") == :listen(:test_lead(:duck))
 expect parse("l j") == :listen(:test_lead(:jug))
 expect parse("gauge") == :listen(:lever(:gauge))
 expect parse("listen k") fails Mistake.bad_listen
+expect parse("again please") fails Mistake.unknown_command
+expect parse("a") fails Mistake.unknown_command
 expect parse("kick") fails Mistake.unknown_command
 expect parse("probe b") == :probe_drum(:boot)
 expect parse("probe I10") == :probe_lug(:face(:i10))

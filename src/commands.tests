@@ -42,6 +42,7 @@ test "any kind of space parts the words of a command" {
 test "each command has its long name and its short ones" {
   (lines, command) = each(
     ("listen; l; crank", Command.listen(:lever(:crank))),
+    ("again; AGAIN", Command.again),
     ("drums; d", Command.drums),
     ("probe bow; p bow", Command.probe_lug(:lever(:bow))),
     ("solder a1 b; s a1 b", Command.solder(:face(:a1), :drum(:boot))),

@@ -7,7 +7,7 @@ import ./customers { Customer, Place, Queue, is_in_shop, places, queue_size, res
 import ./drums { Drum, Face }
 import ./plans { follows_plan, keeps_card_of_plan, needs_solder, solders_between }
 import ./reading { Reading, can_say, is_best_reading, read_card }
-import ./routes { Saying, Source, follows_wiring, is_finished }
+import ./routes { Saying, Source, can_repeat, follows_wiring, is_finished, sounds_alike, spring }
 import ./setup { Job, Setup, could_be_served }
 import ./thoughts
 import ./voice
@@ -22,6 +22,9 @@ pub type Event =
   | first_steps
   | help
   | said(Saying)
+  | repeated(Saying)
+  | nothing_to_repeat
+  | cannot_repeat
   | drums
   | probed_drum(Drum)
   | probed_lug(Lug)
@@ -59,9 +62,11 @@ pub type Game {
   served: CustomerCount = 0,
   earlier_wires: List<(Lug, Wire)> = [],  // Each change, with where the wire led before it.
   charges: List<Charge> = [],
+  last_listen: Saying? = none,
   rng: random.Rng,
 }
   claim every event in @events { is_truthful(event, @setup.queue, @wiring) }
+  claim if @last_listen is some(saying) { is_finished(saying) and saying.route.size <= spring }
 
 fn is_restored(wiring: Wiring, customer: Customer) -> Bool {
   claim result == can_say(wiring, customer.words)
@@ -72,14 +77,14 @@ fn is_restored(wiring: Wiring, customer: Customer) -> Bool {
 pub fn Game.new(take setup: Setup, seed: Int) -> Game {
   // The seed has no part in these.
   claim result.setup == old setup and result.wiring == (old setup).found
-  claim result.served == 0 and result.score() == 0
+  claim result.served == 0 and result.score() == 0 and result.last_listen is none
 
   claim never panics except ["deep recursion"]
   claim terminates
 
   var game = Game { wiring: setup.found, setup, events: [:welcome], rng: random.new(seed) }
   game.admit(0)
-  game.say(:lever(:gauge))
+  _ = game.say(:lever(:gauge))
   game.events.push(:first_steps)
   game
 }
@@ -115,9 +120,16 @@ pub fn Game.play(edit self, command: Command) {
   // Only a solder notes where a wire led, and an undo uses up the latest note.
   claim @earlier_wires == earlier_wires_after(old self, command)
 
+  // What a listen says is kept for `again`, until the next listen.
+  claim if command is :listen(_) {
+    @events is [:said(saying)] and @last_listen == saying
+  } else {
+    @last_listen == old @last_listen
+  }
+
   // A turn that moves no wire and sends nobody away does what was asked, and nothing else.
   claim if not moves_wire(old self, command) and not sends_away(old self, command) {
-    answers(@events, command, @setup, @served)
+    answers(self, command)
   }
 
   // A turn that moves a wire says which, and reports all that came of it.
@@ -150,7 +162,8 @@ pub fn Game.play(edit self, command: Command) {
 
   @events.clear()
   match command {
-    :listen(source) => @say(source)
+    :listen(source) => @last_listen = @say(source)
+    :again => @events.push(repetition(@wiring, @last_listen))
     :drums => @events.push(:drums)
     :probe_drum(drum) => @events.push(:probed_drum(drum))
     :probe_lug(lug) => @events.push(:probed_lug(lug))
@@ -171,7 +184,7 @@ pub fn Game.play(edit self, command: Command) {
     :score => @events.push(if @setup.job is some(job) { :score(job) } else { :only_for_jobs })
     :help => @events.push(:help)
     :quit => {
-      @say(:lever(:bow))
+      _ = @say(:lever(:bow))
       @events.push(:farewell)
     }
   }
@@ -199,7 +212,7 @@ fn Game.rewire(edit self, lug: Lug, wire: Wire) {
   @serve_customers()
   prove reports_cards(@events, @setup.queue, earlier, @wiring, present)
   if @wiring == as_made() { @events.push(:good_as_new) }
-  @say(:lever(:gauge))
+  _ = @say(:lever(:gauge))
 
   // Nor do her closing remarks change any of the news.
   proof {
@@ -222,7 +235,7 @@ fn Game.refuse(edit self) {
   claim if sends_away(old self, :refuse) {
     reports_refusal(@events, old @served, @served) and is_settled(self)
   } else {
-    answers(@events, :refuse, @setup, @served) and @served == old @served
+    answers(self, :refuse) and @served == old @served
   }
 
   place = Place.of(@served) else return @events.push(:nobody_to_refuse)
@@ -260,7 +273,7 @@ fn Game.serve_customers(edit self) {
     spec earlier = @events
     @events.push(:satisfied(place))
     @served += 1
-    @say(:lever(:bow))
+    _ = @say(:lever(:bow))
     if Place.of(@served) is some(next) { @admit(next) } else { @events.push(:all_restored) }
 
     // Without these steps, the proof is found only by a long search.
@@ -279,7 +292,7 @@ fn Game.admit(edit self, place: Place) {
 fn Game.read_shop(edit self) {
   proved require @events.is_empty()
 
-  claim answers(@events, :cards, @setup, @served)
+  claim answers(self, :cards)
 
   for place in @shop() { @read_out(place) }
 }
@@ -296,8 +309,8 @@ fn Game.try_words(edit self, words: [Text]) {
   @events.push(:asked(words, reading))
 }
 
-// All of the machine's talk goes through here, apart from its tries at the cards.
-fn Game.say(edit self, source: Source) {
+// All of the machine's new talk goes through here, apart from its tries at the cards.
+fn Game.say(edit self, source: Source) -> Saying {
   thought: List<Face> = match source {
     :lever(:gauge) => thoughts.condition(@wiring, @unrestored(), edit @rng)
     :lever(:bow) => thoughts.thanks(@served)
@@ -307,4 +320,11 @@ fn Game.say(edit self, source: Source) {
   saying = voice.speak(@wiring, source, thought, @heard, edit @rng)
   @heard.extend(saying.route)
   @events.push(:said(saying))
+  saying
+}
+
+// Even a repeat has to follow the wires as they are now.
+fn repetition(wiring: Wiring, last_listen: Saying?) -> Event {
+  earlier = last_listen else return :nothing_to_repeat
+  :repeated(voice.repeat(wiring, earlier) else return :cannot_repeat)
 }

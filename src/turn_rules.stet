@@ -3,7 +3,7 @@ part of game
 
 spec fn is_truthful(event: Event, queue: Queue, wiring: Wiring) -> Bool {
   match event {
-    :said(saying) => follows_wiring(wiring, saying) and is_finished(saying)
+    :said(saying) | :repeated(saying) => follows_wiring(wiring, saying) and is_finished(saying)
     :read(place, reading) => is_best_reading(reading, wiring, queue[place].words)
     :asked(words, reading) => is_best_reading(reading, wiring, words)
     :spoiled(place) => not can_say(wiring, queue[place].words)
@@ -14,7 +14,7 @@ spec fn is_truthful(event: Event, queue: Queue, wiring: Wiring) -> Bool {
     :good_as_new => wiring == as_made()
     :welcome | :first_steps | :help | :drums | :probed_drum(_) | :probed_lug(_) => true
     :rewired(_, _) | :left_alone(_) | :nothing_to_undo | :arrived(_) | :farewell => true
-    :nobody_to_refuse | :score(_) | :only_for_jobs => true
+    :nobody_to_refuse | :score(_) | :only_for_jobs | :nothing_to_repeat | :cannot_repeat => true
   }
 }
 
@@ -72,9 +72,15 @@ spec fn is_reading_of(event: Event, place: Place) -> Bool {
 }
 
 // The events of a turn that moves no wire. That each of them is true is left to `is_truthful`.
-spec fn answers(events: [Event], command: Command, setup: Setup, served: Int) -> Bool {
+spec fn answers(game: Game, command: Command) -> Bool {
+  Game { events, setup, served, .. } = game
   match command {
     :listen(source) => events is [event] and is_saying_from(event, source)
+    :again => match game.last_listen {
+      none => events is [:nothing_to_repeat]
+      some(earlier) if not can_repeat(game.wiring, earlier) => events is [:cannot_repeat]
+      some(earlier) => events is [:repeated(saying)] and sounds_alike(saying, earlier)
+    }
     :drums => events is [:drums]
     :probe_drum(drum) => events is [:probed_drum(probed)] and probed == drum
     :probe_lug(lug) => events is [:probed_lug(probed)] and probed == lug

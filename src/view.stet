@@ -41,6 +41,7 @@ const help = """
   listen          turn the crank for a fortune
   listen gauge    ask where it hurts (listen bow asks for her thanks)
   listen D        start her from drum D, to learn the phrases on it
+  again           hear your last listen once more
   drums           list the phrases that you've heard on each drum
   probe B         see where drum B's wires lead (or probe B1, probe crank)
   solder A1 B     run phrase A1's wire to drum B (or solder A1 bell)
@@ -74,6 +75,10 @@ fn event_lines(game: Game, event: Event) -> List<Text> {
     :first_steps => prose(first_steps)
     :help => help.lines().map(line => "  {line}") + [""] + prose(jobs_help)
     :said(saying) => [stage_direction(saying.source)] + speech(saying)
+    :repeated(saying) => prose("You wind her back, and she says it again.") + speech(saying)
+    :nothing_to_repeat => prose("You haven't listened to her yet. Type listen.")
+    :cannot_repeat =>
+      prose("You wind her back, but her wires have changed and she can't say it now.")
     :drums => Drum.all.flat_map(drum => drum_summary(game, drum))
     :probed_drum(drum) =>
       [drum_name(drum)] + drum.faces().map(face => probe_line(game, :face(face)))
