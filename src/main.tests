@@ -313,6 +313,7 @@ test "she doesn't repeat what the wires no longer give" with scenarios {
 // route.
 type Step =
   | listen(Source)
+  | again
   | drums
   | probe_drum(Drum)
   | probe_lug(Lug)
@@ -334,6 +335,7 @@ fn line_for(step: Step, queue: Queue, wires: model.Wires) -> Text {
   match step {
     :listen(:lever(lever)) => "listen {lever.name}"
     :listen(:test_lead(drum)) => "listen {letter(drum)}"
+    :again => "again"
     :drums => "drums"
     :probe_drum(drum) => "probe {letter(drum)}"
     :probe_lug(lug) => "probe {lug_text(lug)}"
@@ -369,13 +371,16 @@ fn checked_sitting(steps: [Step], seed: u8, job: JobNumber? = none) -> Player {
   )
 }
 
-// Types each line into the real program, and has the player check the answer.
-fn check_lines(count: Int, seed: u8, job: JobNumber?, line_at: fn(Int, Player) -> Text) -> Player {
-  (option, setup) = match job {
+fn start_of(job: JobNumber?) -> (Text, Setup) {
+  match job {
     some(number) => ("--job {number}", jobs.numbered(number))
     none => ("", Setup.of_story())
   }
+}
 
+// Types each line into the real program, and has the player check the answer.
+fn check_lines(count: Int, seed: u8, job: JobNumber?, line_at: fn(Int, Player) -> Text) -> Player {
+  (option, setup) = start_of(job)
   process = start_command("--seed {seed} {option}")
   expect becomes_true(1s, () => not process.stdout().is_empty())
   var player = Player(setup, process.stdout())
@@ -437,5 +442,51 @@ test "any job can be done in par, with its solders in any order" (number: JobNum
   with_tool(() => {
     player = check_lines(lines.size, seed, number, (at, _) => copy lines[at])
     expect player.served == 7 and player.score == player.par
+  })
+}
+
+// Each move takes the wire at some point along the saying, or at its lever, and is then undone.
+test "again agrees with the wires, as those of its saying come and go" (
+  job: JobNumber?,
+  source: Source,
+  moves: [(u8, Wire); 4],
+  seed: u8,
+) with scenarios {
+  with_tool(() => {
+    _ = check_lines(1 + moves.size * 4, seed, job, (at, player) => {
+      (name, rows) =
+        player.listened else return line_for(:listen(source), player.queue, player.wires)
+      if at % 2 == 0 { return "again" }
+      if at % 4 == 3 { return "undo" }
+      lugs = "{name} {rows}".words().filter(word => player.wires.has(word)).map(word => copy word)
+      (along, wire) = moves[at / 4]
+      lug = lugs[Int(along) % lugs.size]
+      if wire is :loose { "cut {lug}" } else { "solder {lug} {wire_text(wire)}" }
+    })
+  })
+}
+
+test "again anywhere in a sitting changes nothing that the other commands print" (
+  job: JobNumber?,
+  steps: List<(Step, Bool)>,
+  seed: u8,
+) with scenarios {
+  (option, setup) = start_of(job)
+  var plain = "", repeating = ""
+  for (step, repeats) in steps + [(Step.drums, true), (Step.score, true)] {
+    line = line_for(step, setup.queue, model.wires_of(setup.found))
+    if repeats { repeating.add("again\n") }
+    repeating.add("{line}\n")
+    if step is not :again { plain.add("{line}\n") }
+  }
+
+  with_tool(() => {
+    printed = run_command("--seed {seed} {option}", input: repeating).stdout
+    others = printed.split_text("\n\n").filter(
+      part => not [wound_back, not_listened, cannot_repeat].any(
+        answer => "{part}\n\n".starts_with(answer)
+      )
+    )
+    expect others.join("\n\n") == run_command("--seed {seed} {option}", input: plain).stdout
   })
 }

@@ -7,6 +7,7 @@ import ./setup { Setup }
 import ./wiring { as_made }
 
 // `past` is all of the wires before each change, and `shown` each card's latest route and its end.
+// `listened` is the source of the latest listen, and the lines below its heading.
 pub data Player {
   queue: Queue,
   job: Int?,
@@ -18,6 +19,7 @@ pub data Player {
   score: Int = 0,
   heard: Set<Text> = Set(),
   shown: Map<Customer, (Speech, Text)> = Map(),
+  listened: (Text, Text)? = none,
 }
 
 pub fn Player.new(setup: Setup, opening: Str) -> Player {
@@ -47,7 +49,11 @@ pub fn Player.new(setup: Setup, opening: Str) -> Player {
 pub fn Player.expect_answer(edit self, line: Str, printed: Str) {
   var out = Printout(printed)
   match line.words().list() {
-    ["listen", source] => @expect_saying(edit out, source)
+    ["listen", source] => {
+      @expect_saying(edit out, source)
+      @listened = (copy source, copy printed.cut('\n').1 else panic("a saying was just read"))
+    }
+    ["again"] => @expect_repeat(edit out)
     ["drums"] => {
       listed = Drum.all.map(drum => {
         entries = labels_on(letter(drum)).map(label => @entry(label))
@@ -132,15 +138,18 @@ fn Player.probe(self, lug: Str) -> Text {
 fn Player.expect_route(edit self, speech: Speech, first: Str) -> Text {
   end = speech.end(@wires, first) else panic("{speech.words()} doesn't follow the wires")
   expect speech.labels.size <= winding
-  expect speech.sound == match end {
+  expect speech.sound == closing_sound(speech, end)
+  @heard.extend(speech.labels)
+  end
+}
+
+fn closing_sound(speech: Speech, end: Str) -> Text {
+  match end {
     "bell" => "*ding*"
     "loose" => "*fzzt*"
     _ if speech.labels.size == winding => "*the spring runs down*"
     else => "*clunk*"
   }
-
-  @heard.extend(speech.labels)
-  end
 }
 
 fn Player.expect_saying(edit self, edit out: Printout, source: Str) {
@@ -165,6 +174,24 @@ fn Player.expect_saying(edit self, edit out: Printout, source: Str) {
   }
 
   _ = @expect_route(speech, @wires.get(source) else source)
+}
+
+// She says it again, line for line, just when the wires still lead through it to the same sound.
+fn Player.expect_repeat(self, edit out: Printout) {
+  (source, rows) = @listened else {
+    expect out.prose() == "You haven't listened to her yet. Type listen."
+    return
+  }
+
+  var repeat = Printout("You wind her back, and she says it again.\n{rows}")
+  lines = (copy repeat).lines()
+  speech = repeat.speech()
+  end = speech.end(@wires, @wires.get(source) else source)
+  if end is some(wire) and closing_sound(speech, wire) == speech.sound {
+    expect out.lines() == lines
+  } else {
+    expect out.prose() == "You wind her back, but her wires have changed and she can't say it now."
+  }
 }
 
 // If the wires reach the Goat, it names the kind of fault, and if they reach the Inkwell, its drum.
