@@ -127,6 +127,9 @@ pub fn Game.play(edit self, command: Command) {
     @last_listen == old @last_listen
   }
 
+  // `again` leaves no trace, even on what has been heard or on how the drums will spin.
+  claim if command is :again { identical(self, Game { ..old self, events: @events }) }
+
   // A turn that moves no wire and sends nobody away does what was asked, and nothing else.
   claim if not moves_wire(old self, command) and not sends_away(old self, command) {
     answers(self, command)
