@@ -54,6 +54,18 @@ spec fn wire_before(changes: [(Lug, Wire)], lug: Lug, now: Wire) -> Wire {
   wire_before(changes[..changes.size - 1], lug, if changed == lug { was } else { now })
 }
 
+// A turn has the same events, and leaves the same game, whether or not `again` came before it.
+pub fn again_changes_nothing(take game: Game, command: Command) -> ProofOnly<Bool> {
+  claim result
+  claim terminates
+
+  var repeating = copy game
+  repeating.play(:again)
+  repeating.play(command)
+  game.play(command)
+  proof_only(identical(repeating, game))
+}
+
 // Whatever the mess, soldering each wire as its maker did restores every honest card, and refusing
 // whoever is then left waiting empties the queue.
 pub fn any_mess_can_be_won(take game: Game) -> Bool {
