@@ -49,6 +49,20 @@ expect_text 'She gets through 36 of 1'
 cut b1' | head -n 10000; yes undo | head -n 10001; } | "$PROGRAM" > out
 [ "$(grep -c 'no work of yours' out)" = 1 ]
 
+# One listen, asked for again all through a long sitting, as its wires go and come back.
+{ echo 'listen jug'; yes 'solder j1 bell
+solder j2 bell
+solder j3 bell
+solder j4 bell
+again
+undo
+undo
+undo
+undo
+again' | head -n 10000; } | "$PROGRAM" > out
+[ "$(grep -c 'she says it again' out)" = 1000 ]
+[ "$(grep -c "she can't say it now" out)" = 1000 ]
+
 # Input that can't be read is an error, and not a quit.
 code=0
 "$PROGRAM" < . > out 2>&1 || code=$?
