@@ -47,9 +47,10 @@ Low is good. Par is the fewest solders that restore all the honest cards at once
 
 These hold for every wiring and every command, in the story and in each job. They're about the events of a turn, so they start after your line has been read, and stop before the events are put into words. Their terms are in src/turn_rules.stet and src/setup.stet, and those that take several turns are in src/promises.stet.
 
-- Every fortune, complaint, thank-you and try at a card is a route along the wires as they are in that turn. All but a try at a card go on until the bell, a loose wire or the end of the winding.
+- Every fortune, complaint, thank-you, repeat and try at a card is a route along the wires as they are in that turn. All but a try at a card go on until the bell, a loose wire or the end of the winding.
 - A card, or a fortune that you ask for, is restored just when some route from the crank to the bell gives exactly its words on one winding. Otherwise the route that's shown gets as far through the words as any does.
 - A command that moves no wire and sends nobody away does what you asked and nothing else. `listen` starts where you said, `cards` reads each card in the shop in order, and `ask` tries the words that it was given.
+- `again` gives the phrases and closing sound of your latest `listen`, just when the wires still give them from the same start. Otherwise it says that she can't, or that you haven't listened yet. It moves no wire and costs no points, and the next turn has the same events and leaves the same game as it would have without it.
 - When a wire moves, the turn names it and where it led before. It reports every card in the shop that was spoiled, and calls no other spoiled. It reads out each card whose verdict changed, and each unrestored one whose best route did, and ends with the gauge.
 - A customer leaves happy only while every card in the shop is restored, and after a wire moves or a forger leaves, nobody is left waiting if they all are. No customer is skipped, and each who leaves or arrives is reported. There's one bow for each who leaves happy and none for a forger, each new card is tried, and the finale comes just when the seventh leaves.
 - Only a solder, a cut or an undo moves a wire, and it moves just that one. Undoing all your work since any moment puts every wire back where it was then, unless you've also undone older work, since there's no redo.
@@ -64,6 +65,7 @@ These hold for every wiring and every command, in the story and in each job. The
 - Reading your commands, including that every solder and cut can be typed, and reading `--job`.
 - Splitting phrases into words. The proofs take those words as given, and a test checks that they match the story's seven printed cards.
 - The printed lines. A test player types drawn sittings into the real program, from any stage of the story or of a job, and keeps its own picture of the wires (src/player.tests). It holds every saying, label, verdict, count of words, probe, score and piece of news to that picture, using a separate search of its own (src/model.tests).
+- That `again` lays a saying out as before, and that it changes none of the lines that other commands print.
 - The reason that's given when the machine can't finish a card.
 - What the opening turn shows, and that the news after a change comes in the right order, with nothing repeated or added.
 - That complaints name the right fault and drum, that mending what troubles the machine wins the game, which thanks it means to give, and which phrases you've heard.
