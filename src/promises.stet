@@ -180,6 +180,7 @@ pub fn par_cannot_be_beaten(setup: Setup, seed: Int, commands: [Command]) -> Boo
   }
 
   for command in commands {
+    // No new wire ever goes unpaid for.
     invariant game.setup.job == job and is_paid_for(game, job.par)
 
     pay_on(edit game, command, job)

@@ -48,6 +48,7 @@ pub fn repeat(wiring: Wiring, earlier: Saying) -> Saying? {
   first = first_wire(wiring, earlier.source)
   var wire = first
   for at, face in earlier.route {
+    // The phrases so far still follow the wires, and `wire` is the one that leaves them.
     invariant is_route(wiring, first, earlier.route[..at])
     invariant wire == wire_after(wiring, first, earlier.route[..at])
 
