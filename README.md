@@ -45,30 +45,46 @@ Low is good. Par is the fewest solders that restore all the honest cards at once
 
 ## What's proved
 
-These hold for every wiring and every command, in the story and in each job. They're about the events of a turn, so they start after your line has been read, and stop before the events are put into words. Their terms are in src/turn_rules.stet and src/setup.stet, and those that take several turns are in src/promises.stet.
+These hold for every wiring and every command, in the story and in each job. They cover what the game decides in a turn. Reading what you typed, and printing the answer, are only tested.
 
-- Every fortune, complaint, thank-you, repeat and try at a card is a route along the wires as they are in that turn. All but a try at a card go on until the bell, a loose wire or the end of the winding.
+A *winding* turns at most 12 phrases. The cards *in the shop* are those that are pinned up, and the one at the counter.
+
+What she says:
+- Everything she says follows the wires as they are in that turn.
+- No saying is longer than one winding. Unless she's trying a card or an `ask`, she goes on until the bell, a loose wire or the end of the winding.
 - A card, or a fortune that you ask for, is restored just when some route from the crank to the bell gives exactly its words on one winding. Otherwise the route that's shown gets as far through the words as any does.
-- A command that moves no wire and sends nobody away does what you asked and nothing else. `listen` starts where you said, `cards` reads each card in the shop in order, and `ask` tries the words that it was given.
-- `again` gives the phrases and closing sound of your latest `listen`, just when the wires still give them from the same start. Otherwise it says that she can't, or that you haven't listened yet. It moves no wire and costs no points, and the next turn has the same events and leaves the same game as it would have without it.
-- When a wire moves, the turn names it and where it led before. It reports every card in the shop that was spoiled, and calls no other spoiled. It reads out each card whose verdict changed, and each unrestored one whose best route did, and ends with the gauge.
-- A customer leaves happy only while every card in the shop is restored, and after a wire moves or a forger leaves, nobody is left waiting if they all are. No customer is skipped, and each who leaves or arrives is reported. There's one bow for each who leaves happy and none for a forger, each new card is tried, and the finale comes just when the seventh leaves.
-- Only a solder, a cut or an undo moves a wire, and it moves just that one. Undoing all your work since any moment puts every wire back where it was then, unless you've also undone older work, since there's no redo.
-- From any mess, cutting the crank's wire and then soldering every wire as its maker did restores all the honest cards at once. That serves every customer in the story, and in a job, refusing whoever is left waiting then finishes it.
-- In a job, `refuse` sends a customer away just when no wiring could restore their card together with the pinned ones.
+- `listen` starts where you said, `cards` reads each card in the shop in order, and `ask` tries the words that it was given.
+- `again` gives the phrases and closing sound of your latest `listen`, just when the wires still give them from the same start. Otherwise it says that she can't, or that you haven't listened yet. It moves no wire, costs no points and makes no difference to the next turn.
+
+The wires:
+- Only a solder, a cut or an undo moves a wire, and it moves just that one.
+- Undo takes back your changes, latest first, and puts each wire back where it was. There's no redo.
+- When a wire moves, you're told which, where it led before, and just which cards in the shop it spoiled. She reads out each of those cards, each that it restored, and each unrestored one whose best route changed. The gauge speaks last.
+
+The customers:
+- A customer leaves happy only while every card in the shop is restored. After a wire moves or a forger leaves, nobody is kept waiting if they all are.
+- No customer is skipped. After the opening, you're told of each who leaves or arrives, and each new card is tried. She bows once for each who leaves happy, and never for a forger. The finale comes just when the seventh leaves.
+- You can finish from any mess. Cut the crank's wire, and solder every wire as its maker did. That restores all the honest cards at once, and in a job you then refuse whoever is left waiting.
+
+Jobs:
+- `refuse` sends a customer away just when no wiring could restore their card together with the pinned ones.
 - The score rises by just the costs above, and stays fixed once the last customer has left.
-- Par is the fewest solders that restore all the honest cards at once. A job can be finished from its start in exactly par, and no play finishes it in less, whatever you cut or undo.
-- No saying has more than 12 phrases. Working out a turn and putting it into words always end, however the wires loop. Neither crashes, unless memory or the stack runs out.
+- Par is the fewest solders that restore all the honest cards at once. A job can be finished from its start in exactly par, and never in less, whatever you cut or undo.
+
+Working out a turn and putting it into words always end, however the wires loop. Neither crashes, unless memory or the stack runs out.
+
+For the exact claims, start with src/game.stet, src/turn_rules.stet, src/promises.stet and src/setup.stet.
 
 ## What's only tested
 
 - Reading your commands, including that every solder and cut can be typed, and reading `--job`.
 - Splitting phrases into words. The proofs take those words as given, and a test checks that they match the story's seven printed cards.
-- The printed lines. A test player types drawn sittings into the real program, from any stage of the story or of a job, and keeps its own picture of the wires (src/player.tests). It holds every saying, label, verdict, count of words, probe, score and piece of news to that picture, using a separate search of its own (src/model.tests).
+- The printed lines, including all that `probe`, `drums`, `score` and `help` show. A test player types random sittings into the real program, from any stage of the story or of a job, and keeps its own picture of the wires (src/player.tests). It holds every saying, label, verdict, count of words, probe, score and piece of news to that picture, using a separate search of its own (src/model.tests).
 - That `again` lays a saying out as before, and that it changes none of the lines that other commands print.
 - The reason that's given when the machine can't finish a card.
 - What the opening turn shows, and that the news after a change comes in the right order, with nothing repeated or added.
 - That complaints name the right fault and drum, that mending what troubles the machine wins the game, which thanks it means to give, and which phrases you've heard.
+- That a job is the same whatever the `--seed`.
 - That making up a job ends without a crash. test/jobs.sh opens all 9999.
 - That a job has one or two forgeries and all three kinds of fault, that its cards read well, that it repeats no card, name or line, and that the gauge passes over a forgery. These are tried on a sample of jobs and cards.
 
