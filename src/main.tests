@@ -6,7 +6,7 @@ import ./drums { Drum, Face }
 import ./jobs
 import ./model { letter, lug_text, wire_text }
 import ./player { Player }
-import ./printout { single_spaced }
+import ./printout { pin_drops, single_spaced, still_on_counter }
 import ./routes { Source }
 import ./setup { JobNumber, Setup }
 import ./wiring { Lug, Wire, all_lugs, makers_wire }
@@ -201,6 +201,37 @@ test "in the story, refuse and score only say that they're for jobs" with scenar
     printed = sitting("refuse\nscore\nsolder b1 c\n")
     expect printed.count(answer) == 2 and printed.replace(answer, "") == sitting("solder b1 c\n")
     expect sitting("help\n").contains("--job N")
+  })
+}
+
+fn warnings(printed: Str) -> List<Text> {
+  printed.split_text("\n\n").map(part => single_spaced(part)).filter(part => part.contains("spoil"))
+}
+
+test "no pin drops for a forgery, which is still on the counter" with scenarios {
+  input = "solder a1 b\nsolder b4 j\nsolder j3 f\nsolder f3 bell\nsolder j3 h\nundo\nscore\nrefuse"
+  with_tool(() => {
+    printed = job_sitting(6, input)
+    expect warnings(printed) == [pin_drops("the Great Alonzo"), still_on_counter("Mr Gudgeon")]
+    expect printed.contains("\nScore 5, par 16.\n\n\"The real one got away,\" Mr Gudgeon admits")
+  })
+}
+
+test "nor for an honest card, until it has been pinned up" with scenarios {
+  input = "solder b1 c\ncut b1\nsolder a4 c\nsolder e5 bell\ncut e5\nundo\nsolder b1 c\ncut e5"
+  with_tool(() => {
+    expect warnings(sitting(input))
+      == [pin_drops("Mrs Odell"), still_on_counter("Mr Pask"), pin_drops("Mr Pask")]
+  })
+}
+
+test "one cut can spoil a pinned card and the one on the counter" with scenarios {
+  input = "solder b1 c\nsolder a4 c\nsolder e5 bell\ncut b1\nsolder a2 b\nsolder d1 d\nsolder e3 f\ncut crank"
+  with_tool(() => {
+    printed = sitting(input)
+    expect warnings(printed)
+      == [pin_drops("Mrs Odell"), pin_drops("Mr Pask"), still_on_counter("the Bellamy twins")]
+    expect printed.contains("the Bellamy twins, which is still on the\ncounter.\n\nCard 3, ")
   })
 }
 

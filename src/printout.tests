@@ -25,6 +25,15 @@ pub fn Printout.prose(edit self) -> Text { single_spaced(@lines().join(" ")) }
 
 pub fn single_spaced(text: Str) -> Text { text.words().list().join(" ") }
 
+// The two warnings about a spoiled card.
+pub fn pin_drops(title: Str) -> Text {
+  "A pin drops. That has spoiled the card of {title}, and nobody will leave happy until it's put right."
+}
+
+pub fn still_on_counter(title: Str) -> Text {
+  "That has spoiled the card of {title}, which is still on the counter."
+}
+
 // `remark` is whatever is printed below the machine's words.
 pub data Speech { heading: Text, labels: List<Text>, sound: Text, remark: Text }
 
