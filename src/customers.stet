@@ -27,9 +27,14 @@ pub fn Customer.card(self) -> Text { @words.join(" ") }
 
 pub fn Customer.is_forger(self) -> Bool { @printed_by is none }
 
-// Once `served` customers have left, this one's card is pinned up, or they're at the counter.
+// Once `served` customers have left, this one is among them, and didn't take their card away.
+pub spec fn is_pinned(queue: Queue, served: Int, place: Place) -> Bool {
+  place < served and not queue[place].is_forger()
+}
+
+// This one is at the counter, or their card is pinned up.
 pub spec fn is_in_shop(queue: Queue, served: Int, place: Place) -> Bool {
-  place == served or (place < served and not queue[place].is_forger())
+  place == served or is_pinned(queue, served, place)
 }
 
 // All the cards in the shop hold at once.

@@ -3,7 +3,9 @@ part turn_rules, promises
 
 import random
 import ./commands { Command }
-import ./customers { Customer, Place, Queue, is_in_shop, places, queue_size, restores_shop, shop }
+import ./customers {
+  Customer, Place, Queue, is_in_shop, is_pinned, places, queue_size, restores_shop, shop,
+}
 import ./drums { Drum, Face }
 import ./plans { follows_plan, keeps_card_of_plan, needs_solder, solders_between }
 import ./reading { Reading, can_say, is_best_reading, read_card }
@@ -34,7 +36,7 @@ pub type Event =
   | arrived(Place)
   | read(Place, Reading)
   | asked(List<Text>, Reading)
-  | spoiled(Place)
+  | pin_dropped(Place)
   | satisfied(Place)
   | owned_up(Place)
   | protested(Place)
@@ -65,7 +67,7 @@ pub type Game {
   last_listen: Saying? = none,
   rng: random.Rng,
 }
-  claim every event in @events { is_truthful(event, @setup.queue, @wiring) }
+  claim every event in @events { is_truthful(event, @setup.queue, @served, @wiring) }
   claim if @last_listen is some(saying) { is_finished(saying) and saying.route.size <= spring }
 
 fn is_restored(wiring: Wiring, customer: Customer) -> Bool {
@@ -204,7 +206,7 @@ fn Game.rewire(edit self, lug: Lug, wire: Wire) {
   for at, place in @shop() {
     invariant @events.first() == :rewired(lug, was: earlier.wire(lug))
     invariant reports_cards(@events, @setup.queue, earlier, @wiring, @shop()[..at])
-    invariant every event in @events { event is :rewired(_, _) | :spoiled(_) | :read(_, _) }
+    invariant every event in @events { event is :rewired(_, _) | :pin_dropped(_) | :read(_, _) }
 
     @report_change(place, read_card(earlier, @customer(place).words))
   }
@@ -228,7 +230,7 @@ fn Game.rewire(edit self, lug: Lug, wire: Wire) {
 fn Game.report_change(edit self, place: Place, earlier: Reading) {
   reading = read_card(@wiring, @customer(place).words)
   if reading == earlier or (reading.is_restored and earlier.is_restored) { return }
-  if earlier.is_restored { @events.push(:spoiled(place)) }
+  if earlier.is_restored { @events.push(:pin_dropped(place)) }
   @read_out(place)
 }
 

@@ -91,7 +91,7 @@ test "each card arrives unrestored, and its repairs bring the next customer" {
 test "a repair that spoils an older card keeps the customer waiting" {
   var game = game_after(4)
   game.enter("solder e5 f")  // This is the wrong GOAT.
-  expect is_restored(game.wiring, story.queue()[thrupp]) and game.events.has(:spoiled(pask))
+  expect is_restored(game.wiring, story.queue()[thrupp]) and game.events.has(:pin_dropped(pask))
   expect game.served == 4
   game.enter("solder c4 i; solder e5 bell")
   expect game.served == 5
@@ -107,7 +107,7 @@ test "a card that is restored before it arrives is served at once" {
 test "a card can be spoiled after the finale, which comes only once" {
   var game = game_after(7)
   game.enter("cut crank")
-  expect places.all(place => game.events.has(:spoiled(place)))
+  expect places.all(place => game.events.has(:pin_dropped(place)))
   game.enter("undo")
   expect game.events.count(event => event is :read(_, reading) and reading.is_restored) == 7
   expect not game.events.has(:all_restored)
@@ -228,7 +228,7 @@ test "a forgery is restored only by spoiling a pinned card, and its forger can b
   game.enter("solder j3 f")
   expect game.wiring == as_made()
   game.enter("solder D2 I")
-  expect is_restored(game.wiring, game.customer(1)) and game.events.has(:spoiled(0))
+  expect is_restored(game.wiring, game.customer(1)) and game.events.has(:pin_dropped(0))
   expect game.served == 1
 
   // The next card is restored, but its customer has to wait for the spoiled one.

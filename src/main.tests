@@ -164,13 +164,17 @@ fn probed_wires(printed: Str) -> List<Text> {
   wires
 }
 
-// The solders that par counts, by the model's own search, and then a refusal for each forger.
-fn par_round(number: JobNumber) -> List<Text> {
-  setup = jobs.numbered(number)
-  honest = setup.queue.filter(customer => not customer.is_forger()).map(customer => customer.card())
+// The fewest solders for the first customers, by the model's own search, and then a refusal for
+// each forger among them.
+fn lines_to_serve(setup: Setup, count: Int) -> List<Text> {
+  honest = setup.queue[..count]
+    .filter(customer => not customer.is_forger())
+    .map(customer => customer.card())
   solders = model.fewest_solders(model.wires_of(setup.found), honest) else panic("they're honest")
-  solders + List.filled(7 - honest.size, "refuse")
+  solders + List.filled(count - honest.size, "refuse")
 }
+
+fn par_round(number: JobNumber) -> List<Text> { lines_to_serve(jobs.numbered(number), 7) }
 
 test "job 12 is done in par, with the same wires and customers whatever the seed" with scenarios {
   par = par_of(12)
@@ -473,6 +477,24 @@ test "any job can be done in par, with its solders in any order" (number: JobNum
   with_tool(() => {
     player = check_lines(lines.size, seed, number, (at, _) => copy lines[at])
     expect player.served == 7 and player.score == player.par
+  })
+}
+
+// A restored card stays on the counter only while a pinned one is spoiled, which steps at random
+// seldom bring about. So this cuts the pinned cards short, and wires the next one from end to end.
+test "each warning says where the spoiled card is, whoever brought it" (job: JobNumber?, seed: u8)
+    with scenarios {
+  place = each(1..7)
+  (_, setup) = start_of(job)
+  cuts = setup.queue[..place]
+    .filter_map(customer => customer.printed_by?.last())
+    .map(face => "cut {face.label()}")
+  unwired = Map.of(all_lugs, lug => (lug_text(lug), wire_text(:loose)))
+  solders = model.fewest_solders(unwired, [setup.queue[place].card()])
+    else panic("any one card can be restored")
+  lines = lines_to_serve(setup, place) + cuts + solders + ["cut crank", "undo", "solder crank bell"]
+  with_tool(() => {
+    _ = check_lines(lines.size, seed, job, (at, _) => copy lines[at])
   })
 }
 

@@ -2,7 +2,7 @@
 import ./customers { Customer, Queue }
 import ./drums { Drum }
 import ./model { Wires, labels_on, letter, phrase, verdict, winding, wires_of, word_count }
-import ./printout { Printout, Speech, single_spaced }
+import ./printout { Printout, Speech, pin_drops, single_spaced, still_on_counter }
 import ./setup { Setup }
 import ./wiring { as_made }
 
@@ -337,7 +337,9 @@ fn Player.expect_news(edit self, edit out: Printout, customer: Customer, before:
   now = verdict(@wires, customer.card())
   if was.is_restored and now.is_restored { return }
   if was.is_restored {
-    expect out.prose().contains("spoiled the card of {customer.title},")
+    is_at_counter = @queue.find(customer) == @served
+    expect out.prose()
+      == if is_at_counter { still_on_counter(customer.title) } else { pin_drops(customer.title) }
   }
 
   (seen, end) = copy @shown[customer]

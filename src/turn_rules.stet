@@ -1,12 +1,13 @@
 // What a turn has to do. The game's claims are stated in these terms.
 part of game
 
-spec fn is_truthful(event: Event, queue: Queue, wiring: Wiring) -> Bool {
+spec fn is_truthful(event: Event, queue: Queue, served: Int, wiring: Wiring) -> Bool {
   match event {
     :said(saying) | :repeated(saying) => follows_wiring(wiring, saying) and is_finished(saying)
     :read(place, reading) => is_best_reading(reading, wiring, queue[place].words)
     :asked(words, reading) => is_best_reading(reading, wiring, words)
-    :spoiled(place) => not can_say(wiring, queue[place].words)
+    :pin_dropped(place) =>
+      is_pinned(queue, served, place) and not can_say(wiring, queue[place].words)
     :satisfied(place) => restores_shop(wiring, queue, place) and not queue[place].is_forger()
     :owned_up(place) => not could_be_served(queue, place)
     :protested(place) => could_be_served(queue, place)
@@ -147,7 +148,7 @@ spec fn reports_cards(
     now = read_card(after, queue[place].words)
     is_present = present.has(place)
     has_changed = now.is_restored != was.is_restored or (not now.is_restored and now != was)
-    events.has(:spoiled(place)) == (is_present and was.is_restored and not now.is_restored)
+    events.has(:pin_dropped(place)) == (is_present and was.is_restored and not now.is_restored)
       and if is_present and has_changed { reads_out(events, place) }
   }
 }
@@ -176,7 +177,7 @@ spec fn reads_out(events: [Event], place: Place) -> Bool {
 // The later events go on from the earlier, with no more news of a spoiled card or a whole machine.
 spec fn keeps_news(earlier: [Event], later: [Event]) -> Bool {
   earlier.is_prefix_of(later)
-    and every event in later[earlier.size..] { event is not :spoiled(_) | :good_as_new }
+    and every event in later[earlier.size..] { event is not :pin_dropped(_) | :good_as_new }
 }
 
 // `added` is the events of one customer's leaving, and of what follows it.

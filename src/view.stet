@@ -92,7 +92,7 @@ fn event_lines(game: Game, event: Event) -> List<Text> {
     :arrived(place) => prose(game.customer(place).arrival) + [""] + card(game.customer(place))
     :read(place, reading) => card_reading(place, game.customer(place), reading)
     :asked(words, reading) => own_reading(words, reading)
-    :spoiled(place) => prose(
+    :pin_dropped(place) => prose(
       "A pin drops. That has spoiled the card of {game.customer(place).title}, and nobody will leave happy until it's put right."
     )
     :satisfied(place) | :owned_up(place) => prose(game.customer(place).parting)
