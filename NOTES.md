@@ -14,6 +14,7 @@
 8. `refuse` sends a customer away just when no wiring could restore their card together with the pinned ones.
 9. `again` moves no wire and costs no points.
 10. With the same `--seed`, typing `again` anywhere in a sitting changes nothing that the other commands print.
+11. A pin drops only for a card that is pinned up, and the warning about a spoiled card never shows whether it's forged.
 
 ## Other rules
 - One winding turns 12 phrases. A longer route isn't complete, so it restores no card.
@@ -28,7 +29,8 @@
 - Undo takes back wires, but not customers or what you've heard.
 - The end of the input is a quit.
 - A typed line has no length limit.
-- A later solder can spoil a restored card. That warns that nobody will leave happy, even after all have left, and the story's finale says to mend whatever still hurts, even if nothing does.
+- Moving a wire can spoil a restored card. For a pinned card, a pin drops, with a warning that nobody will leave happy, even after all have left. For the customer at the counter, honest or not, it prints `That has spoiled the card of Mr Gudgeon, which is still on the counter.`, with their name.
+- The story's finale says to mend whatever still hurts, even if nothing does.
 - A job's seven cards are all different, and no name or line comes twice. The first card never starts restored.
 - A customer's name, year and arrival don't depend on whether the card is forged. A forgery is as long as a real fortune would be, and goes from drum to drum in an order that real ones do.
 - A card keeps its customer's number, so `cards` skips the number of a forger who has left.

@@ -60,6 +60,7 @@ The wires:
 - Only a solder, a cut or an undo moves a wire, and it moves just that one.
 - Undo takes back your changes, latest first, and puts each wire back where it was. There's no redo.
 - When a wire moves, you're told which, where it led before, and just which cards in the shop it spoiled. She reads out each of those cards, each that it restored, and each unrestored one whose best route changed. The gauge speaks last.
+- A pin drops just for a spoiled card that is pinned up. If the card at the counter is spoiled, you're told that it's still there, whether it's honest or forged.
 
 The customers:
 - A customer leaves happy only while every card in the shop is restored. After a wire moves or a forger leaves, nobody is kept waiting if they all are.
@@ -80,6 +81,7 @@ For the exact claims, start with src/game.stet, src/turn_rules.stet, src/promise
 - Reading your commands, including that every solder and cut can be typed, and reading `--job`.
 - Splitting phrases into words. The proofs take those words as given, and a test checks that they match the story's seven printed cards.
 - The printed lines, including all that `probe`, `drums`, `score` and `help` show. A test player types random sittings into the real program, from any stage of the story or of a job, and keeps its own picture of the wires (src/player.tests). It holds every saying, label, verdict, count of words, probe, score and piece of news to that picture, using a separate search of its own (src/model.tests).
+- That the words of the warning about a spoiled card don't show whether it's forged.
 - That `again` lays a saying out as before, and that it changes none of the lines that other commands print.
 - The reason that's given when the machine can't finish a card.
 - What the opening turn shows, and that the news after a change comes in the right order, with nothing repeated or added.

@@ -37,6 +37,7 @@ pub type Event =
   | read(Place, Reading)
   | asked(List<Text>, Reading)
   | pin_dropped(Place)
+  | spoiled_on_counter(Place)
   | satisfied(Place)
   | owned_up(Place)
   | protested(Place)
@@ -205,32 +206,39 @@ fn Game.rewire(edit self, lug: Lug, wire: Wire) {
   @wiring.connect(lug, wire)
   for at, place in @shop() {
     invariant @events.first() == :rewired(lug, was: earlier.wire(lug))
-    invariant reports_cards(@events, @setup.queue, earlier, @wiring, @shop()[..at])
-    invariant every event in @events { event is :rewired(_, _) | :pin_dropped(_) | :read(_, _) }
+    invariant reports_cards(@events, @setup.queue, earlier, @wiring, @served, @shop()[..at])
+    invariant every event in @events {
+      event is :rewired(_, _) | :pin_dropped(_) | :spoiled_on_counter(_) | :read(_, _)
+    }
 
     @report_change(place, read_card(earlier, @customer(place).words))
   }
 
   // The news of the cards is complete, and serving customers doesn't change it.
   spec present = @shop()
-  prove reports_cards(@events, @setup.queue, earlier, @wiring, present)
+  prove reports_cards(@events, @setup.queue, earlier, @wiring, old @served, present)
   @serve_customers()
-  prove reports_cards(@events, @setup.queue, earlier, @wiring, present)
+  prove reports_cards(@events, @setup.queue, earlier, @wiring, old @served, present)
   if @wiring == as_made() { @events.push(:good_as_new) }
   _ = @say(:lever(:gauge))
 
   // Nor do her closing remarks change any of the news.
   proof {
-    prove reports_cards(@events, @setup.queue, earlier, @wiring, present)
+    prove reports_cards(@events, @setup.queue, earlier, @wiring, old @served, present)
     prove every place: Place { not follows_forger(@events, place) }
     prove reports_customers(@events, old @served, @served)
   }
 }
 
 fn Game.report_change(edit self, place: Place, earlier: Reading) {
+  proved require is_in_shop(@setup.queue, @served, place)
+
   reading = read_card(@wiring, @customer(place).words)
   if reading == earlier or (reading.is_restored and earlier.is_restored) { return }
-  if earlier.is_restored { @events.push(:pin_dropped(place)) }
+  if earlier.is_restored {
+    @events.push(if place == @served { :spoiled_on_counter(place) } else { :pin_dropped(place) })
+  }
+
   @read_out(place)
 }
 

@@ -8,6 +8,7 @@ spec fn is_truthful(event: Event, queue: Queue, served: Int, wiring: Wiring) -> 
     :asked(words, reading) => is_best_reading(reading, wiring, words)
     :pin_dropped(place) =>
       is_pinned(queue, served, place) and not can_say(wiring, queue[place].words)
+    :spoiled_on_counter(place) => place == served and not can_say(wiring, queue[place].words)
     :satisfied(place) => restores_shop(wiring, queue, place) and not queue[place].is_forger()
     :owned_up(place) => not could_be_served(queue, place)
     :protested(place) => could_be_served(queue, place)
@@ -116,7 +117,7 @@ spec fn reports_change(
 ) -> Bool {
   opaque
 
-  reports_cards(events, queue, before, after, shop(queue, were_served))
+  reports_cards(events, queue, before, after, were_served, shop(queue, were_served))
     and reports_customers(events, were_served, served)
     and events.has(:good_as_new) == (after == as_made())
     and events.last() is some(last)
@@ -134,13 +135,14 @@ spec fn reports_refusal(events: [Event], forger: Int, served: Int) -> Bool {
 }
 
 // Of the cards at these places, each one that the change spoiled is called spoiled, and no other
-// is. Each is read out if it has a new verdict, or if the machine now gets a different way through
-// it.
+// is. Which warning it gets depends only on whether it's at the counter. Each is read out if it has
+// a new verdict, or if the machine now gets a different way through it.
 spec fn reports_cards(
   events: [Event],
   queue: Queue,
   before: Wiring,
   after: Wiring,
+  counter: Int,
   present: [Place],
 ) -> Bool {
   every place: Place {
@@ -148,7 +150,9 @@ spec fn reports_cards(
     now = read_card(after, queue[place].words)
     is_present = present.has(place)
     has_changed = now.is_restored != was.is_restored or (not now.is_restored and now != was)
-    events.has(:pin_dropped(place)) == (is_present and was.is_restored and not now.is_restored)
+    is_spoiled = is_present and was.is_restored and not now.is_restored
+    events.has(:pin_dropped(place)) == (is_spoiled and place != counter)
+      and events.has(:spoiled_on_counter(place)) == (is_spoiled and place == counter)
       and if is_present and has_changed { reads_out(events, place) }
   }
 }
@@ -176,8 +180,9 @@ spec fn reads_out(events: [Event], place: Place) -> Bool {
 
 // The later events go on from the earlier, with no more news of a spoiled card or a whole machine.
 spec fn keeps_news(earlier: [Event], later: [Event]) -> Bool {
-  earlier.is_prefix_of(later)
-    and every event in later[earlier.size..] { event is not :pin_dropped(_) | :good_as_new }
+  earlier.is_prefix_of(later) and every event in later[earlier.size..] {
+    event is not :pin_dropped(_) | :spoiled_on_counter(_) | :good_as_new
+  }
 }
 
 // `added` is the events of one customer's leaving, and of what follows it.

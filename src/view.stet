@@ -95,6 +95,9 @@ fn event_lines(game: Game, event: Event) -> List<Text> {
     :pin_dropped(place) => prose(
       "A pin drops. That has spoiled the card of {game.customer(place).title}, and nobody will leave happy until it's put right."
     )
+    :spoiled_on_counter(place) => prose(
+      "That has spoiled the card of {game.customer(place).title}, which is still on the counter."
+    )
     :satisfied(place) | :owned_up(place) => prose(game.customer(place).parting)
     :protested(place) => prose("{game.customer(place).protest} (That costs 3 points.)")
     :nobody_to_refuse => prose("There's nobody at the counter.")
