@@ -107,6 +107,40 @@ test "she can say the words, however they were typeset" with scenarios {
   with_tool(() => { expect sitting(input).contains("She can say that.") })
 }
 
+const stranger_pasted = "  | SOON  YOU WILL MEET  A   TALL  STRANGER  BY THE SEA"
+
+test "brackets, bars and the like are gaps between words" with scenarios {
+  typed = each(
+    "<soon you will meet a tall stranger by the sea>",
+    stranger_pasted,
+    "~soon+you=will^meet$a|tall<stranger>by the sea",
+  )
+  with_tool(() => {
+    expect sitting("solder b1 c\nask {typed}")
+      .contains("She can say that.\n{stranger_pasted}  *ding*\n")
+  })
+}
+
+test "marks alone are no words" with scenarios {
+  with_tool(() => {
+    expect sitting("solder b1 c\nask <|>").contains("\nGive her some words to try, as in: ")
+  })
+}
+
+test "other symbols are words or parts of words, and so is a pasted ding" with scenarios {
+  (typed, progress, left) = each(
+    ("soon $5", "1 of 2", "5"),
+    ("soon €5", "1 of 2", "€5"),
+    ("soon 🐐", "1 of 2", "🐐"),
+    ("{stranger_pasted}  *ding*", "10 of 11", "DING"),
+  )
+  with_tool(() => {
+    printed = sitting("solder b1 c\nask {typed}")
+    expect printed.contains("\nShe gets through {progress} words.\n")
+    expect printed.contains(" Still to say: {left}\n")
+  })
+}
+
 test "words that just fit one winding are told that they lack the bell" with scenarios {
   ask = "ask never trust {"very ".repeat(9)}tall stranger"
   with_tool(() => {
