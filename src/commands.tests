@@ -1,5 +1,12 @@
+// Every key that prints a mark, apart from the two that can be apostrophes.
+const keyboard_marks: Text = List
+  .filled_by(128, code => Char(u8(code)))
+  .filter(c => c is '!'..='~' and c is not 'a'..='z' | 'A'..='Z' | '0'..='9' | '\'' | '`')
+  .map(c => "{c}")
+  .join("")
+
 // What a keyboard, a phone or a pasted page may put between words, and inside one.
-const gaps = " \t\u{a0}\u{2009}\u{3000}.,;:!?…-–—/\"“”«»()[]*_"
+const gaps: Text = " \t\u{a0}\u{2009}\u{3000}…–—“”«»{keyboard_marks}"
 const quotes = "'‘’"
 const invisible = "\u{ad}\u{200b}\u{200e}\u{2060}"
 
@@ -31,6 +38,22 @@ test "an ask gives the same words however they are typeset" (
     words = face.words() + next.words()
     typed = List.filled_by(words.size, at => settings[at % settings.size].set(words[at]))
     expect parse("ask {typed.join("")}") == :ask(words)
+  }
+}
+
+test "each gap parts words, and is no word itself" {
+  gap = each(gaps.char_list())
+  expect parse("ask {gap}long{gap}lost {gap} goat{gap}") == :ask(["LONG", "LOST", "GOAT"])
+  expect parse("ask {gap}") fails Mistake.bad_ask
+}
+
+test "every other symbol is a word, or part of one" {
+  for code in 0..=0x1ffff {
+    symbol = Char.of(u32(code)) else continue
+    if not unicode.category(symbol).label.starts_with("S") { continue }
+    if "{gaps}{quotes}".char_list().has(symbol) { continue }
+    shown = unicode.upper_char(symbol)
+    expect parse("ask {symbol} a{symbol}b") == :ask(["{shown}", "A{shown}B"])
   }
 }
 
