@@ -29,6 +29,8 @@ There are ten drums, A to J. From each phrase, one wire runs to the drum that sp
 | `refuse`, `score` | in a job, turn away the customer at the counter, or see your score and par |
 | `help`, `quit` | list these, or stop. Nothing is saved |
 
+In `ask`, spaces, punctuation and the marks `$ + < = > ^ | ~` are gaps between words, so `long-lost` is two, and you can paste a saying with its bar. Other symbols, such as emoji, count as words or parts of words. So does the DING of a pasted `*ding*`.
+
 ## Jobs
 
 `--job N` takes a number from 1 to 9999, which alone fixes the damage, the seven customers and their cards. The machine is the same, with other wires loose, crossed or looped, and in some jobs a lever's.

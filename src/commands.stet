@@ -66,8 +66,11 @@ fn solder(from: Str, to: Str) -> Command {
   :solder(lug, :drum(drum))
 }
 
+// Unicode calls the eight marks that are listed here symbols, and not punctuation.
 fn parts_words(c: Char) -> Bool {
-  c.is_space() or (unicode.category(c).label.starts_with("P") and c != '\'')
+  c.is_space()
+    or c is '$' | '+' | '<' | '=' | '>' | '^' | '|' | '~'
+    or (unicode.category(c).label.starts_with("P") and c != '\'')
 }
 
 // The drums have only capitals and straight apostrophes, and nothing that can't be seen.
@@ -126,7 +129,7 @@ expect parse("solder b1 c1") fails Mistake.no_such_end
 expect parse("ask \"Soon, the mayor's goat !\"") == :ask(["SOON", "THE", "MAYOR'S", "GOAT"])
 expect parse("ask ?") fails Mistake.bad_ask
 expect parse("ask 'soon' - (the mayor's) “goat”…") == :ask(["SOON", "THE", "MAYOR'S", "GOAT"])
-expect parse("ask soon $5") == :ask(["SOON", "$5"])
+expect parse("ask soon $5 €5") == :ask(["SOON", "5", "€5"])
 expect parse("ask café") == :ask(["CAFÉ"])
 expect parse("ask ’ \u{200b}") fails Mistake.bad_ask
 
