@@ -121,9 +121,32 @@ test "brackets, bars and the like are gaps between words" with scenarios {
   })
 }
 
-test "marks alone are no words" with scenarios {
+test "a mark that looks like an apostrophe is one, inside a word" with scenarios {
+  ask = "ask never trust the mayor{each("\u{2bc}", "´", "\u{ff07}", "`")}s goat at last"
   with_tool(() => {
-    expect sitting("solder b1 c\nask <|>").contains("\nGive her some words to try, as in: ")
+    expect sitting(ask).contains("Still to say: THE MAYOR'S GOAT AT LAST\n")
+    expect sitting("solder a4 c\nsolder c4 i\n{ask}").contains("She can say that.")
+  })
+}
+
+test "it's a quotation mark at either end of a word, and never a gap" with scenarios {
+  (typed, expected) = each(
+    ("`soon you will meet a tall stranger by the sea`", "She can say that."),
+    ("´never trust´ \u{2bc}the mayor's goat\u{2bc} \u{ff07}at last\u{ff07}", "She can say that."),
+    (
+      "never`trust the mayor's goat at last",
+      "Still to say: NEVER'TRUST THE MAYOR'S\nGOAT AT LAST\n",
+    ),
+  )
+  with_tool(() => {
+    expect sitting("solder b1 c\nsolder a4 c\nsolder c4 i\nask {typed}").contains(expected)
+  })
+}
+
+test "marks alone are no words" with scenarios {
+  typed = each("<|>", "``` ´ ʼ")
+  with_tool(() => {
+    expect sitting("solder b1 c\nask {typed}").contains("\nGive her some words to try, as in: ")
   })
 }
 
