@@ -7,7 +7,7 @@ const keyboard_marks: Text = List
 
 // What a keyboard, a phone or a pasted page may put between words, and inside one.
 const gaps: Text = " \t\u{a0}\u{2009}\u{3000}…–—“”«»{keyboard_marks}"
-const quotes = "'‘’"
+const quotes = "'‘’\u{2bc}´\u{ff07}`"
 const invisible = "\u{ad}\u{200b}\u{200e}\u{2060}"
 
 // How one word is set, and what comes after it.
@@ -45,6 +45,33 @@ test "each gap parts words, and is no word itself" {
   gap = each(gaps.char_list())
   expect parse("ask {gap}long{gap}lost {gap} goat{gap}") == :ask(["LONG", "LOST", "GOAT"])
   expect parse("ask {gap}") fails Mistake.bad_ask
+}
+
+type Keystroke = letter | emoji | gap(u8) | apostrophe
+
+// This is none if there are no words.
+fn asked(typed: Str) -> Command? {
+  parse("ask {typed}") catch _ { none }
+}
+
+test "wherever it's put, each apostrophe acts as the straight one, and each gap as a space" (
+  keys: List<Keystroke>,
+) {
+  apostrophe = each(quotes.char_list())
+  var typed = "", plain = ""
+  for key in keys {
+    (mark, plain_mark) = match key {
+      :letter => ("a", "A")
+      :emoji => ("🐐", "🐐")
+      :gap(at) => (pick(gaps, at), " ")
+      :apostrophe => ("{apostrophe}", "'")
+    }
+
+    typed.add(mark)
+    plain.add(plain_mark)
+  }
+
+  expect asked(typed) == asked(plain)
 }
 
 test "every other symbol is a word, or part of one" {
