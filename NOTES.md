@@ -26,7 +26,7 @@
 - It complains of the first wire that differs from its maker's along an unrestored card's original route, or else anywhere. So it may call a wire crossed even though your cards are content with it, and it passes over a forgery, which has no such route. It feels a lever's fault in the drum that the lever should start.
 - A phrase is shown as dots until it has been heard, which counts from the end of the saying.
 - Commands ignore case, a drum's name does for its letter, and `l`, `d`, `p`, `s`, `u` and `c` are short for listen, drums, probe, solder, undo and cards.
-- `ask` keeps an apostrophe inside a word, whether straight or curly. It ignores invisible marks, such as a soft hyphen. With only marks and no words, it advises you to give her some.
+- `ask` ignores invisible marks, such as a soft hyphen. With only marks and no words, it advises you to give her some.
 - Undo takes back wires, but not customers or what you've heard.
 - The end of the input is a quit.
 - A typed line has no length limit.

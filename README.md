@@ -29,7 +29,10 @@ There are ten drums, A to J. From each phrase, one wire runs to the drum that sp
 | `refuse`, `score` | in a job, turn away the customer at the counter, or see your score and par |
 | `help`, `quit` | list these, or stop. Nothing is saved |
 
-In `ask`, spaces, punctuation and the marks `$ + < = > ^ | ~` are gaps between words, so `long-lost` is two, and you can paste a saying with its bar. Other symbols, such as emoji, count as words or parts of words. So does the DING of a pasted `*ding*`.
+In `ask`:
+- The apostrophes are `'`, `‘`, `’`, `ʼ` (U+02BC), `´` (U+00B4), `＇` (U+FF07) and the backtick. Inside a word, each is taken and shown as the straight one. At either end of a word, it's a quotation mark, and is dropped.
+- Spaces, all other punctuation and the marks `$ + < = > ^ | ~` are gaps between words. So `long-lost` is two, and you can paste a saying with its bar.
+- Other symbols, such as emoji, count as words or parts of words. So does the DING of a pasted `*ding*`.
 
 ## Jobs
 
@@ -80,7 +83,7 @@ For the exact claims, start with src/game.stet, src/turn_rules.stet, src/promise
 
 ## What's only tested
 
-- Reading your commands, including that every solder and cut can be typed, and reading `--job`.
+- Reading your commands, including that every solder and cut can be typed and that `ask` gives the same answer whichever gaps and apostrophes you use, and reading `--job`.
 - Splitting phrases into words. The proofs take those words as given, and a test checks that they match the story's seven printed cards.
 - The printed lines, including all that `probe`, `drums`, `score` and `help` show. A test player types random sittings into the real program, from any stage of the story or of a job, and keeps its own picture of the wires (src/player.tests). It holds every saying, label, verdict, count of words, probe, score and piece of news to that picture, using a separate search of its own (src/model.tests).
 - That the words of the warning about a spoiled card don't show whether it's forged.

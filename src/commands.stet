@@ -73,12 +73,15 @@ fn parts_words(c: Char) -> Bool {
     or (unicode.category(c).label.starts_with("P") and c != '\'')
 }
 
+// U+02BC is the modifier letter that looks like a curly one, and U+FF07 is the full-width one.
+fn is_apostrophe(c: Char) -> Bool { c is '\'' | '‘' | '’' | '\u{2bc}' | '´' | '\u{ff07}' | '`' }
+
 // The drums have only capitals and straight apostrophes, and nothing that can't be seen.
 fn in_drum_lettering(typed: Str) -> Text {
   var lettered = ""
   for c in typed.chars {
     if unicode.is_default_ignorable(c) { continue }
-    lettered.push_char(if c is '‘' | '’' { '\'' } else { unicode.upper_char(c) })
+    lettered.push_char(if is_apostrophe(c) { '\'' } else { unicode.upper_char(c) })
   }
 
   lettered
