@@ -1,10 +1,7 @@
 # Notes
 
-## Open questions
-- Should `again` repeat a saying that the wires no longer give? Its ticket repeats the last listen however long ago it was, but rule 1 says that all she says follows the wires as they are now. After `listen d` gives POOR STRANGER IN A HAT, and then `cut D5`, both can't hold. Rule 1 is kept, so she says nothing then. To have the old saying anyway, rule 1 needs an exception.
-
 ## Rules that must always hold
-1. Everything the machine says, whether a fortune, a complaint or its thanks, follows the wires as they are now.
+1. Everything the machine says, whether a fortune, a complaint, its thanks or a repeat, follows the wires as they are now, with no exception.
 2. My card is called restored only when a complete route, from the crank to the bell, gives its exact words.
 3. If the machine could say my card, it does. If it can't, it shows me truly how far it gets.
 4. However I loop the wires, the machine stops talking.
@@ -26,7 +23,7 @@
 - It complains of the first wire that differs from its maker's along an unrestored card's original route, or else anywhere. So it may call a wire crossed even though your cards are content with it, and it passes over a forgery, which has no such route. It feels a lever's fault in the drum that the lever should start.
 - A phrase is shown as dots until it has been heard, which counts from the end of the saying.
 - Commands ignore case, a drum's name does for its letter, and `l`, `d`, `p`, `s`, `u` and `c` are short for listen, drums, probe, solder, undo and cards.
-- `ask` ignores invisible marks, such as a soft hyphen. With only marks and no words, it advises you to give her some.
+- `ask` needs a space after its own name, as every command does. It ignores invisible marks, such as a soft hyphen. With only marks and no words, it advises you to give her some.
 - Undo takes back wires, but not customers or what you've heard.
 - The end of the input is a quit.
 - A typed line has no length limit.
@@ -38,4 +35,4 @@
 - A refusal moves no wire, so the gauge doesn't speak after it, and undo doesn't take it back. An honest customer makes the same protest each time.
 - Her thanks grow fonder with each customer who has left. A forger counts, though there's no bow for one.
 - `again` repeats the latest `listen`, however it was typed, even if it had no phrases. Tries at cards, `ask`, and what she says unasked don't count. It has no short form, and takes no more words.
-- It does so just when the wires, as they are now, give the same phrases and closing sound from the same lever or drum. Otherwise it prints `You wind her back, but her wires have changed and she can't say it now.` The listen is kept, so she says it again once the wires allow.
+- It does so just when the wires, as they are now, give the same phrases and closing sound from the same lever or drum, even if it's a complaint about a fault that has since been mended. Otherwise it prints `You wind her back, but her wires have changed and she can't say it now.` The listen is kept, so she says it again once the wires allow.

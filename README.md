@@ -38,7 +38,7 @@ In `ask`:
 
 `--job N` takes a number from 1 to 9999, which alone fixes the damage, the seven customers and their cards. The machine is the same, with other wires loose, crossed or looped, and in some jobs a lever's.
 
-An honest card is a fortune that the maker's wiring says. One or two of the seven are forged, though never the first or the last. A forgery could be restored alone, but no wiring restores it together with the cards that are pinned up. If NEVER TRUST A TALL SAILOR I FEAR is pinned, then SOON YOU WILL MEET A TALL DUCK BY THE SEA is forged, since TALL can't lead to two drums. Type `refuse`, and a forger owns up and leaves with the card. An honest customer protests and stays.
+An honest card is a fortune that the maker's wiring says. One or two of the seven are forged, though never the first or the last. A forgery could be restored alone, but no wiring restores it together with the cards that are pinned up. If NEVER TRUST A TALL SAILOR I FEAR is pinned, then SOON YOU WILL MEET A TALL DUCK BY THE SEA is forged, since TALL can't lead to two drums. The maker's wiring says no forgery, so someone who knows that wiring can spot one. Type `refuse`, and a forger owns up and leaves with the card. An honest customer protests and stays.
 
 | This | Costs |
 |-|-|
@@ -46,7 +46,7 @@ An honest card is a fortune that the maker's wiring says. One or two of the seve
 | Refusing an honest customer | 3 points each time |
 | Anything else, including `cut` and `undo` | nothing, but undo gives no points back |
 
-Low is good. Par is the fewest solders that restore all the honest cards at once, and it's at least 10. Not every fault needs mending, and the maker's routes aren't always the cheapest. Your score is fixed when the last customer leaves, and you may go on tinkering.
+Low is good. Par is the fewest solders that restore all the honest cards at once, and it's at least 10. It counts cards that you haven't seen yet, so making it can take luck or a second try. Not every fault needs mending, and the maker's routes aren't always the cheapest. Your score is fixed when the last customer leaves, and you may go on tinkering.
 
 ## What's proved
 

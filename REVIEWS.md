@@ -1,5 +1,7 @@
 # Reviews
 
+The owner has settled all the points in the two reviews of 2027-01-07. The warning for a card at the counter, and the gaps and apostrophes in `ask`, were mended. The rest stand as the program has them.
+
 ## 2027-01-07, at 1826d2d
 
 No bug found.

@@ -358,6 +358,7 @@ test "again repeats the latest listen, whatever has been said since" with scenar
     ("listen\n{others}\nagain\nlisten", "{frost}\n{frost}\n{frost}\n  | *the spring runs down*"),
     ("l j", jug),
     ("l j\nagain\ngauge", complaint),
+    ("l j\nagain\ngauge\nsolder b1 c", complaint),  // That mends the fault that it's about.
     (
       "l j\nagain\ngauge\nagain\nlisten bow",
       "  | THANK YOU  ANCHOR  IN A HAT  *ding*\n    H1         I1      F5",
