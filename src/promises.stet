@@ -82,6 +82,7 @@ pub fn any_mess_can_be_won(take game: Game) -> Bool {
     game.play(:solder(lug, makers_wire(lug)))
   }
 
+  // The loop missed no lug, so the whole wiring is the maker's.
   proof lists_every_lug()
   proof same_wires(game.wiring, as_made())
 
