@@ -199,7 +199,7 @@ pub fn Game.play(edit self, command: Command) {
 fn Game.rewire(edit self, lug: Lug, wire: Wire) {
   claim @events.first() == :rewired(lug, was: (old @wiring).wire(lug))
   claim reports_change(@events, @setup.queue, old @wiring, @wiring, old @served, @served)
-  claim is_settled(self)
+  claim is_settled(self) and @score() == (old self).score()
 
   earlier = @wiring
   @events = [:rewired(lug, was: @wiring.wire(lug))]
@@ -250,6 +250,8 @@ fn Game.refuse(edit self) {
   } else {
     answers(self, :refuse) and @served == old @served
   }
+
+  claim @score() == (old self).score() + cost_of(old self, :refuse)
 
   place = Place.of(@served) else return @events.push(:nobody_to_refuse)
   if not @customer(place).is_forger() {
