@@ -9,16 +9,10 @@ import ./player { Player }
 import ./printout { pin_drops, single_spaced, still_on_counter }
 import ./routes { Source }
 import ./setup { JobNumber, Setup }
+import ./sittings/program { arguments, setup_of, sitting }
 import ./wiring { Lug, Wire, all_lugs, makers_wire }
 
 fn with_tool(scene: fn()) { scenarios.run(main, autostart: false, scene) }
-
-// What a whole sitting prints.
-fn sitting(input: [u8], seed: Int = 1) -> Text {
-  result = run_command("--seed {seed}", input: input)
-  expect result.exit_code == 0 and result.stderr == ""
-  result.stdout
-}
 
 test "each line is answered before the next is typed" with scenarios {
   with_tool(() => {
@@ -180,18 +174,12 @@ test "only the jobs from 1 to 9999 can be taken" with scenarios {
   })
 }
 
-fn job_sitting(number: Int, input: Str, seed: Int = 1) -> Text {
-  result = run_command("--job {number} --seed {seed}", input: input)
-  expect result.exit_code == 0 and result.stderr == ""
-  result.stdout
-}
-
 fn par_of(number: JobNumber) -> Int { jobs.numbered(number).job?.par else panic("it's a job") }
 
 test "a job opens with its par and a warning" with scenarios {
   number = each(1, 12, 9999)
   with_tool(() => {
-    printed = job_sitting(number, "")
+    printed = sitting("", job: number)
     expect printed.contains("\nJob {number}. Par is {par_of(number)}.\n")
     expect printed.contains("Beware of forgers.")
   })
@@ -206,9 +194,9 @@ test "only a solder that moves a wire and a wrong refusal cost points" with scen
     ("refuse\nrefuse\n", 6),
   )
   with_tool(() => {
-    printed = job_sitting(number, "{input}score\n{every_probe}cards\n")
+    printed = sitting("{input}score\n{every_probe}cards\n", job: number)
     expect printed.contains("\nScore {score}, par {par_of(number)}.\n")
-    expect probed_wires(printed) == probed_wires(job_sitting(number, every_probe))
+    expect probed_wires(printed) == probed_wires(sitting(every_probe, job: number))
     expect not printed.contains("Card 2")
   })
 }
@@ -238,7 +226,7 @@ test "job 12 is done in par, with the same wires and customers whatever the seed
   queue = jobs.numbered(12).queue
   input = "{every_probe}{par_round(12).join("\n")}\ncards\nsolder bow bell\nrefuse\nscore\n"
   with_tool(() => {
-    sittings = [1, 2].map(seed => job_sitting(12, input, seed))
+    sittings = [1, 2].map(seed => sitting(input, job: 12, seed: seed))
     expect sittings[0] != sittings[1] and probed_wires(sittings[0]) == probed_wires(sittings[1])
     for printed in sittings {
       expect printed.count("DONE") == 1
@@ -272,7 +260,7 @@ fn warnings(printed: Str) -> List<Text> {
 test "no pin drops for a forgery, which is still on the counter" with scenarios {
   input = "solder a1 b\nsolder b4 j\nsolder j3 f\nsolder f3 bell\nsolder j3 h\nundo\nscore\nrefuse"
   with_tool(() => {
-    printed = job_sitting(6, input)
+    printed = sitting(input, job: 6)
     expect warnings(printed) == [pin_drops("the Great Alonzo"), still_on_counter("Mr Gudgeon")]
     expect printed.contains("\nScore 5, par 16.\n\n\"The real one got away,\" Mr Gudgeon admits")
   })
@@ -301,9 +289,9 @@ const not_listened = "You haven't listened to her yet. Type listen.\n\n"
 const cannot_repeat = "You wind her back, but her wires have changed and she can't say it now.\n\n"
 
 // All that `again` prints, up to the bow at the end of the input.
-fn again_after(options: Str, input: Str) -> Text {
-  before = run_command(options, input: input).stdout
-  after = run_command(options, input: "{input}\nagain").stdout
+fn again_after(input: Str, job: JobNumber? = none) -> Text {
+  before = sitting(input, job)
+  after = sitting("{input}\nagain", job)
   farewell = before.split_text("She creaks into a bow.").last() else panic("it's never empty")
   ending = "She creaks into a bow.{farewell}"
   answer = after.strip_prefix(before.trim_suffix(ending))?.strip_suffix(ending)
@@ -312,7 +300,7 @@ fn again_after(options: Str, input: Str) -> Text {
 
 test "before the first listen, again has nothing to repeat" with scenarios {
   input = each("", "again\ncards\nask soon", "solder b1 c\nlisten k")
-  with_tool(() => { expect again_after("--seed 1", input) == not_listened })
+  with_tool(() => { expect again_after(input) == not_listened })
 }
 
 test "again takes no more words, and help lists it below listen D" with scenarios {
@@ -366,17 +354,15 @@ test "again repeats the latest listen, whatever has been said since" with scenar
     ("listen d\nsolder b1 c", poor_stranger),
     ("listen d\ncut d5\nagain\nundo", poor_stranger),
   )
-  with_tool(() => {
-    expect again_after("--seed 1", input) == "{wound_back}{saying}\n\n"
-  })
+  with_tool(() => { expect again_after(input) == "{wound_back}{saying}\n\n" })
 }
 
 test "so it does in a job, for free, even if there were no phrases" with scenarios {
   with_tool(() => {
-    expect again_after("--job 12 --seed 1", "listen") == "{wound_back}  | *fzzt*\n\n"
-    expect again_after("--job 12 --seed 1", "listen\nagain\nlisten d\nrefuse")
+    expect again_after("listen", job: 12) == "{wound_back}  | *fzzt*\n\n"
+    expect again_after("listen\nagain\nlisten d\nrefuse", job: 12)
       == "{wound_back}  | GOLDEN  BOOT  CROWN  *fzzt*\n    D6      I2    I3\n\n"
-    expect job_sitting(12, "listen\nagain\nlisten d\nrefuse\nagain\nscore\nundo")
+    expect sitting("listen\nagain\nlisten d\nrefuse\nagain\nscore\nundo", job: 12)
       .contains("\nScore 3, par 16.\n\nThere's no work of yours to take back.\n")
   })
 }
@@ -399,7 +385,7 @@ test "she doesn't repeat what the wires no longer give" with scenarios {
     "cut crank\nlisten\nundo",
     "cut bow\nbow\nsolder bow bell",
   )
-  with_tool(() => { expect again_after("--seed 1", input) == cannot_repeat })
+  with_tool(() => { expect again_after(input) == cannot_repeat })
 }
 
 // Solders at random would seldom touch a card, so `meddle` and `mend` pick a wire on a card's
@@ -464,19 +450,11 @@ fn checked_sitting(steps: [Step], seed: u8, job: JobNumber? = none) -> Player {
   )
 }
 
-fn start_of(job: JobNumber?) -> (Text, Setup) {
-  match job {
-    some(number) => ("--job {number}", jobs.numbered(number))
-    none => ("", Setup.of_story())
-  }
-}
-
 // Types each line into the real program, and has the player check the answer.
 fn check_lines(count: Int, seed: u8, job: JobNumber?, line_at: fn(Int, Player) -> Text) -> Player {
-  (option, setup) = start_of(job)
-  process = start_command("--seed {seed} {option}")
+  process = start_command(arguments(job, seed))
   expect becomes_true(1s, () => not process.stdout().is_empty())
-  var player = Player(setup, process.stdout())
+  var player = Player(setup_of(job), process.stdout())
   for at in 0..=count {
     line = if at < count { line_at(at, player) } else { "quit" }
     seen = process.stdout().size
@@ -543,7 +521,7 @@ test "any job can be done in par, with its solders in any order" (number: JobNum
 test "each warning says where the spoiled card is, whoever brought it" (job: JobNumber?, seed: u8)
     with scenarios {
   place = each(1..7)
-  (_, setup) = start_of(job)
+  setup = setup_of(job)
   cuts = setup.queue[..place]
     .filter_map(customer => customer.printed_by?.last())
     .map(face => "cut {face.label()}")
@@ -582,7 +560,7 @@ test "again anywhere in a sitting changes nothing that the other commands print"
   steps: List<(Step, Bool)>,
   seed: u8,
 ) with scenarios {
-  (option, setup) = start_of(job)
+  setup = setup_of(job)
   var plain = "", repeating = ""
   for (step, repeats) in steps + [(Step.drums, true), (Step.score, true)] {
     line = line_for(step, setup.queue, model.wires_of(setup.found))
@@ -592,12 +570,12 @@ test "again anywhere in a sitting changes nothing that the other commands print"
   }
 
   with_tool(() => {
-    printed = run_command("--seed {seed} {option}", input: repeating).stdout
+    printed = sitting(repeating, job, seed)
     others = printed.split_text("\n\n").filter(
       part => not [wound_back, not_listened, cannot_repeat].any(
         answer => "{part}\n\n".starts_with(answer)
       )
     )
-    expect others.join("\n\n") == run_command("--seed {seed} {option}", input: plain).stdout
+    expect others.join("\n\n") == sitting(plain, job, seed)
   })
 }
