@@ -12,7 +12,8 @@ import ./setup { JobNumber, Setup }
 import ./sittings/program { arguments, setup_of, sitting }
 import ./wiring { Lug, Wire, all_lugs, makers_wire }
 
-fn with_tool(scene: fn()) { scenarios.run(main, autostart: false, scene) }
+// The tests in sittings/ use this too. It lives here because only this file can name `main`.
+pub fn with_tool(scene: fn()) { scenarios.run(main, autostart: false, scene) }
 
 test "each line is answered before the next is typed" with scenarios {
   with_tool(() => {
