@@ -1,14 +1,14 @@
 // These tests run the real main on a simulated machine.
 import random
 import server/scenarios { becomes_true, run_command, start_command }
-import ./customers { Place, Queue }
-import ./drums { Drum, Face }
 import ./jobs
 import ./model { letter, lug_text, wire_text }
-import ./player { Player }
 import ./printout { pin_drops, single_spaced, still_on_counter }
 import ./routes { Source }
 import ./setup { JobNumber, Setup }
+import ./sittings/driver {
+  HeadStart, Step, check_lines, checked_sitting, line_for, lines_to_serve, solder_line,
+}
 import ./sittings/program { arguments, setup_of, sitting }
 import ./wiring { Lug, Wire, all_lugs, makers_wire }
 
@@ -210,16 +210,6 @@ fn probed_wires(printed: Str) -> List<Text> {
   wires
 }
 
-// The fewest solders for the first customers, by the model's own search, and then a refusal for
-// each forger among them.
-fn lines_to_serve(setup: Setup, count: Int) -> List<Text> {
-  honest = setup.queue[..count]
-    .filter(customer => not customer.is_forger())
-    .map(customer => customer.card())
-  solders = model.fewest_solders(model.wires_of(setup.found), honest) else panic("they're honest")
-  solders + List.filled(count - honest.size, "refuse")
-}
-
 fn par_round(number: JobNumber) -> List<Text> { lines_to_serve(jobs.numbered(number), 7) }
 
 test "job 12 is done in par, with the same wires and customers whatever the seed" with scenarios {
@@ -389,88 +379,6 @@ test "she doesn't repeat what the wires no longer give" with scenarios {
   with_tool(() => { expect again_after(input) == cannot_repeat })
 }
 
-// Solders at random would seldom touch a card, so `meddle` and `mend` pick a wire on a card's
-// route.
-type Step =
-  | listen(Source)
-  | again
-  | drums
-  | probe_drum(Drum)
-  | probe_lug(Lug)
-  | solder(Lug, Wire)
-  | meddle(Place, along: u8, Wire)
-  | mend
-  | undo
-  | cards
-  | ask(picks: List<u8>, last_word: Face?)
-  | refuse
-  | score
-
-fn solder_line(lug: Lug, wire: Wire) -> Text {
-  if wire is :loose { "cut {lug_text(lug)}" } else { "solder {lug_text(lug)} {wire_text(wire)}" }
-}
-
-fn line_for(step: Step, queue: Queue, wires: model.Wires) -> Text {
-  originals = queue.filter_map(customer => customer.printed_by)
-  match step {
-    :listen(:lever(lever)) => "listen {lever.name}"
-    :listen(:test_lead(drum)) => "listen {letter(drum)}"
-    :again => "again"
-    :drums => "drums"
-    :probe_drum(drum) => "probe {letter(drum)}"
-    :probe_lug(lug) => "probe {lug_text(lug)}"
-    :solder(lug, wire) => solder_line(lug, wire)
-    :meddle(place, along, wire) => {
-      route = originals[place % originals.size]
-      solder_line(:face(route[Int(along) % route.size]), wire)
-    }
-    :mend => {
-      on_cards = originals.flat_map(route => route.map(face => Lug.face(face)))
-      lugs = [Lug.lever(:crank)] + on_cards + all_lugs
-      lug = lugs.first_where(lug => wires[lug_text(lug)] != wire_text(makers_wire(lug)))
-        else lugs[0]
-      solder_line(lug, makers_wire(lug))
-    }
-    :undo => "undo"
-    :cards => "cards"
-    :refuse => "refuse"
-    :score => "score"
-    :ask(picks, last_word) => {
-      words = "{model.walk(wires, picks)} {last_word?.text else ""}".trim()
-      "ask {if words.is_empty() { "RAIN" } else { words }}"
-    }
-  }
-}
-
-fn checked_sitting(steps: [Step], seed: u8, job: JobNumber? = none) -> Player {
-  check_lines(
-    steps.size,
-    seed,
-    job,
-    (at, player) => line_for(steps[at], player.queue, player.wires),
-  )
-}
-
-// Types each line into the real program, and has the player check the answer.
-fn check_lines(count: Int, seed: u8, job: JobNumber?, line_at: fn(Int, Player) -> Text) -> Player {
-  process = start_command(arguments(job, seed))
-  expect becomes_true(1s, () => not process.stdout().is_empty())
-  var player = Player(setup_of(job), process.stdout())
-  for at in 0..=count {
-    line = if at < count { line_at(at, player) } else { "quit" }
-    seen = process.stdout().size
-    process.type_text("{line}\n")
-    expect becomes_true(1s, () => process.stdout().size > seen)
-    player.expect_answer(line, process.stdout()[seen..])
-  }
-
-  expect process.wait_for_exit(1s) == 0
-  player
-}
-
-// The machine is found with 19 faults, so a sitting can start at any stage of the game.
-type HeadStart = Int where 0 <= it <= 19
-
 test "every printed line agrees with the wires" (mended: HeadStart, steps: List<Step>, seed: u8)
     with scenarios {
   with_tool(() => {
@@ -550,8 +458,7 @@ test "again agrees with the wires, as those of its saying come and go" (
       if at % 4 == 3 { return "undo" }
       lugs = "{name} {rows}".words().filter(word => player.wires.has(word)).map(word => copy word)
       (along, wire) = moves[at / 4]
-      lug = lugs[Int(along) % lugs.size]
-      if wire is :loose { "cut {lug}" } else { "solder {lug} {wire_text(wire)}" }
+      solder_line(lugs[Int(along) % lugs.size], wire)
     })
   })
 }
