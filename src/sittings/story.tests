@@ -1,0 +1,66 @@
+// Sittings in the story: its probes and cards, and whole games that the player checks.
+import server/scenarios
+import ../jobs
+import ../main { with_tool }
+import ./driver { HeadStart, Step, checked_sitting }
+import ./program { sitting }
+
+test "a probe shows the wires, and only the words that have been heard" with scenarios {
+  with_tool(() => {
+    expect sitting("probe b4\n").contains("  B4   ... ....                  -> loose\n")
+    expect sitting("solder b1 c\nlisten b\nlisten b\nlisten b\nlisten b\nlisten b\nprobe b\n")
+      .contains("B, the Boot\n  B1   YOU WILL MEET             -> C, the Crown\n")
+  })
+}
+
+test "a card shows how far the machine gets, and what stops it" with scenarios {
+  (input, expected) = each(
+    (
+      "",
+      "4 of 10 words\n  | SOON  YOU WILL MEET  *fzzt*\n    A1    B1\nThe current goes nowhere. Still to say: A TALL STRANGER BY THE SEA\n",
+    ),
+    ("s b1 bell", "*ding*\n    A1    B1\nThe bell rings too soon. Still to say: A TALL STRANGER"),
+    ("s b1 b", "*clunk*\n    A1    B1\nThe next drum has nothing that fits. Still to say: A TALL"),
+    ("cut crank", "0 of 10 words\n  | *fzzt*\n"),
+    ("cut f1\ns b1 c", "She has every word, but it isn't a fortune until the bell rings.\n"),
+    ("s f1 f\ns b1 c", "She has every word, but it isn't a fortune until the bell rings.\n"),
+  )
+  with_tool(() => {
+    printed = sitting(input)
+    expect printed.contains(expected) and not printed.contains("RESTORED")
+  })
+}
+
+test "a restored card is said to the bell" with scenarios {
+  with_tool(() => {
+    expect sitting("solder b1 c").contains(
+      "Card 1, for Mrs Odell: RESTORED\n  | SOON  YOU WILL MEET  A   TALL  STRANGER  BY THE SEA  *ding*\n"
+    )
+  })
+}
+
+test "in the story, refuse and score only say that they're for jobs" with scenarios {
+  answer = "That's for jobs. To take one, start again with --job 1.\n\n"
+  with_tool(() => {
+    printed = sitting("refuse\nscore\nsolder b1 c\n")
+    expect printed.count(answer) == 2 and printed.replace(answer, "") == sitting("solder b1 c\n")
+    expect sitting("help\n").contains("--job N")
+  })
+}
+
+test "every printed line agrees with the wires" (mended: HeadStart, steps: List<Step>, seed: u8)
+    with scenarios {
+  with_tool(() => {
+    _ = checked_sitting(List.filled(mended, Step.mend) + steps, seed)
+  })
+}
+
+test "so does a whole game, with every card spoiled at the end and the work undone" with scenarios {
+  steps = List.filled(19, Step.mend)
+    + [:cards, :solder(:lever(:crank), :loose), :cards, :drums]
+    + List.filled(21, Step.undo)
+  with_tool(() => {
+    player = checked_sitting(steps, seed: 1)
+    expect player.served == 7 and player.past.is_empty()
+  })
+}
