@@ -49,19 +49,26 @@ test "a solder that changes nothing leaves nothing to undo" {
 }
 
 // Their claims are only about calls that return.
-test "the promises return, in a real game" (before: List<Command>, after: List<Command>) {
+test "the promises of undo and of winning return, in the story" (
+  before: List<Command>,
+  after: List<Command>,
+) {
   var game = story_game()
   for command in before { game.play(command) }
   expect undo_takes_back(game, after) and any_mess_can_be_won(game)
 }
 
-test "and in a job" (number: JobNumber, before: List<Command>, after: List<Command>) {
+test "the promises of undo and of winning return, in a job" (
+  number: JobNumber,
+  before: List<Command>,
+  after: List<Command>,
+) {
   var game = Game.new(jobs.numbered(number), seed: 1)
   for command in before { game.play(command) }
   expect undo_takes_back(game, after) and any_mess_can_be_won(game)
 }
 
-test "so do those about par" (number: JobNumber, commands: List<Command>) {
+test "the promises of par return, in a job" (number: JobNumber, commands: List<Command>) {
   setup = jobs.numbered(number)
   for plan in plans_for(cards_in_shop(setup.queue, queue_size)) {
     expect par_can_be_made(setup, 1, plan)
@@ -129,7 +136,7 @@ fn Game.sayings(self, lever: Lever) -> List<Text> {
   })
 }
 
-test "its thanks come through whatever wires it has left" {
+test "the machine's thanks come through whatever wires it has left" {
   var game = game_after(3)
   [garbled] = game.sayings(:bow) else panic("one customer was served")
   expect Drum.inkwell.faces().any(face => garbled.starts_with("THANK YOU {face.text}"))
@@ -139,7 +146,7 @@ test "its thanks come through whatever wires it has left" {
   expect game.sayings(:bow) == [""]
 }
 
-test "with its Heart mended, its thanks grow fonder with each customer" {
+test "with its Heart mended, the machine's thanks grow fonder with each customer" {
   var game = story_game(), thanks = List<Text>()
   game.enter("solder h1 c; solder h3 c")
   for repair in repairs {
@@ -158,13 +165,13 @@ test "with its Heart mended, its thanks grow fonder with each customer" {
   ]
 }
 
-test "it complains through the very wire that was just cut" {
+test "the machine complains through the very wire that was just cut" {
   var game = story_game()
   game.enter("cut c3")
   expect game.sayings(:gauge) == ["SOMETHING IS LOOSE IN MY"]
 }
 
-test "its complaint points past a misleading route to the drum at fault" {
+test "a complaint points past a misleading route to the drum at fault" {
   game = game_after(5)  // The card gets stuck after C2, but it's B4 that is loose.
   expect game.sayings(:gauge)[0].ends_with(" BOOT I FEAR")
 }
@@ -250,7 +257,7 @@ test "a card that another route could restore won't do as a forgery, or as an ho
   expect own_job([patient_goat, goat_in_a_hat], forger: none) is none
 }
 
-test "an honest customer protests and stays" {
+test "an honest customer who is refused protests and stays" {
   var game = at_second_card([tall_sailor], forger: none)
   game.enter("refuse; refuse")
   expect game.events == [:protested(1)] and game.served == 1 and game.score() == 1 + 6

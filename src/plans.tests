@@ -15,7 +15,7 @@ test "two cards clash if they need one wire to lead to two drums" {
   expect not can_restore_together(cards_of([sailor, duck]))
 }
 
-test "they don't if the other GOAT gets round it" {
+test "two cards don't clash if one can use the GOAT on another drum" {
   cards = cards_of([patient_goat, "NEVER TRUST A TALL GOAT IN A HAT"])
   expect not read_card(as_made(), cards[1]).is_restored
   expect can_restore_together(cards)

@@ -11,7 +11,7 @@ test "a complete route with the exact words restores a card" {
   expect reading.is_restored and reading.saying.route == [:a4, :c1, :d3, :e5]
 }
 
-test "nothing short of that does" {
+test "a card isn't restored unless a complete route gives its exact words" {
   (text, reached) = each(
     ("", 0),
     ("NEVER TRUST A PATIENT", 4),               // The machine would go on.
@@ -24,7 +24,7 @@ test "nothing short of that does" {
   expect not reading.is_restored and reading.reached == reached
 }
 
-test "all the words aren't enough without the bell" {
+test "a route with all of a card's words doesn't restore it without the bell" {
   var wiring = as_made()
   wiring.connect(:face(:e5), :loose)
   reading = reading_of(wiring, "NEVER TRUST A PATIENT GOAT")

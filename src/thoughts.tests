@@ -37,7 +37,7 @@ test "a sound machine has no complaint" {
     == "I FEEL LIKE A GOLDEN FIDDLE AT LAST"
 }
 
-test "each of its thanks is a whole sentence on sound wires" {
+test "each of the machine's thanks is a whole sentence on sound wires" {
   expect meaning(:bow, thanks(each(0..=7))).contains("YOU")
 }
 

@@ -5,18 +5,18 @@ fn say(wiring: Wiring, source: Source, thought: List<Face> = [], seed: Int = 0) 
   speak(wiring, source, thought, Set<Face>(), edit rng)
 }
 
-test "with sound wires it says what it means, even a word twice over" {
+test "with sound wires the machine says what it means, even a word twice over" {
   thought: List<Face> = [:h1, :c3, :d1, :d1, :d3, :e4]
   expect say(as_made(), :lever(:bow), thought)
     == Saying { source: :lever(:bow), route: thought, end: :bell }
 }
 
-test "a crossed wire skips what it meant to say" {
+test "a crossed wire skips what the machine meant to say" {
   saying = say(as_found(), :lever(:bow), [:h1, :c3, :d6, :i4, :f2])
   expect saying.route == [:h1, :i4, :f2]
 }
 
-test "a loose wire cuts it short" {
+test "a loose wire cuts a saying short" {
   saying = say(as_found(), :lever(:crank), [:a1, :b1, :c1, :d2, :e1, :f1])
   expect saying.route == [:a1, :b1] and saying.end == :loose
 }

@@ -81,7 +81,7 @@ test "again repeats the latest listen, whatever has been said since" with scenar
   with_tool(() => { expect again_after(input) == "{wound_back}{saying}\n\n" })
 }
 
-test "so it does in a job, for free, even if there were no phrases" with scenarios {
+test "in a job, again repeats a listen for free, even one that had no phrases" with scenarios {
   with_tool(() => {
     expect again_after("listen", job: 12) == "{wound_back}  | *fzzt*\n\n"
     expect again_after("listen\nagain\nlisten d\nrefuse", job: 12)
@@ -98,7 +98,7 @@ test "undo passes over again" with scenarios {
   })
 }
 
-test "she doesn't repeat what the wires no longer give" with scenarios {
+test "again doesn't repeat what the wires no longer give" with scenarios {
   input = each(
     "listen d\ncut d5",
     "listen d\nsolder e1 j",

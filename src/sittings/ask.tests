@@ -27,7 +27,7 @@ test "words that just fit one winding are told that they lack the bell" with sce
   })
 }
 
-test "so does a try at a thousand words" with scenarios {
+test "an ask of a thousand words gets an answer that agrees with the wires" with scenarios {
   steps = List.filled(5, Step.mend) + [:ask(List.filled(997, u8(0)), :i1)]
   with_tool(() => { _ = checked_sitting(steps, seed: 0) })
 }
@@ -63,7 +63,7 @@ test "a mark that looks like an apostrophe is one, inside a word" with scenarios
   })
 }
 
-test "it's a quotation mark at either end of a word, and never a gap" with scenarios {
+test "an apostrophe is a quotation mark at either end of a word, and never a gap" with scenarios {
   (typed, expected) = each(
     ("`soon you will meet a tall stranger by the sea`", "She can say that."),
     ("´never trust´ \u{2bc}the mayor's goat\u{2bc} \u{ff07}at last\u{ff07}", "She can say that."),

@@ -73,8 +73,11 @@ test "job 12 is done in par, with the same wires and customers whatever the seed
   })
 }
 
-test "so does every line of a job" (number: JobNumber, rounds: [Round; 3], seed: u8)
-    with scenarios {
+test "every printed line of a job agrees with the wires" (
+  number: JobNumber,
+  rounds: [Round; 3],
+  seed: u8,
+) with scenarios {
   steps = rounds.flat_map(round => {
     List.filled(round.mended, Step.mend)
       + round.steps

@@ -48,14 +48,17 @@ test "in the story, refuse and score only say that they're for jobs" with scenar
   })
 }
 
-test "every printed line agrees with the wires" (mended: HeadStart, steps: List<Step>, seed: u8)
-    with scenarios {
+test "every printed line of the story agrees with the wires" (
+  mended: HeadStart,
+  steps: List<Step>,
+  seed: u8,
+) with scenarios {
   with_tool(() => {
     _ = checked_sitting(List.filled(mended, Step.mend) + steps, seed)
   })
 }
 
-test "so does a whole game, with every card spoiled at the end and the work undone" with scenarios {
+test "each line agrees with the wires as the story is won, spoiled and undone" with scenarios {
   steps = List.filled(19, Step.mend)
     + [:cards, :solder(:lever(:crank), :loose), :cards, :drums]
     + List.filled(21, Step.undo)

@@ -21,7 +21,7 @@ test "no pin drops for a forgery, which is still on the counter" with scenarios 
   })
 }
 
-test "nor for an honest card, until it has been pinned up" with scenarios {
+test "no pin drops for an honest card until it has been pinned up" with scenarios {
   input = "solder b1 c\ncut b1\nsolder a4 c\nsolder e5 bell\ncut e5\nundo\nsolder b1 c\ncut e5"
   with_tool(() => {
     expect warnings(sitting(input))
