@@ -1,6 +1,6 @@
 // The people who may come during a job. Any of them can bring any card, honest or forged, so no
 // line depends on the card's words, and an arrival has to suit both endings.
-import ./customers { Customer }
+import ./customers { Customer, Honest }
 import ./drums { Face, words_along }
 
 pub type Visitor {
@@ -17,10 +17,12 @@ pub fn Visitor.bringing(self, route: [Face], is_forged: Bool) -> Customer {
     title: @title,
     year: @year,
     arrival: @arrival,
-    parting: if is_forged { @confession } else { @parting },
-    protest: @protest,
     words: words_along(route),
-    printed_by: if is_forged { none } else { copy route },
+    kind: if is_forged {
+      :forger(@confession)
+    } else {
+      :honest(Honest { printed_by: route, parting: @parting, protest: @protest })
+    },
   }
 }
 
@@ -299,6 +301,6 @@ test "a forger arrives just as an honest customer does" (route: List<Face>) {
   for visitor in visitors {
     honest = visitor.bringing(route, is_forged: false)
     expect visitor.bringing(route, is_forged: true)
-      == Customer { ..honest, parting: visitor.confession, printed_by: none }
+      == Customer { ..honest, kind: :forger(visitor.confession) }
   }
 }

@@ -3,16 +3,15 @@ import ./drums { Face }
 import ./reading { can_say }
 import ./wiring { Wiring }
 
-// `words` is the card. `printed_by` is the route that printed it, and any route with the same words
-// restores it. A forgery has no such route.
-pub data Customer {
-  title: Text,
-  year: Int,
-  arrival: Text,
-  parting: Text,       // A forger's is a confession.
-  protest: Text = "",  // Nobody is refused in the story.
-  words: List<Text>,
-  printed_by: List<Face>?,
+// `words` is the card.
+pub data Customer { title: Text, year: Int, arrival: Text, words: List<Text>, kind: Kind }
+
+pub type Kind = honest(Honest) | forger(confession: Text)
+
+pub data Honest {
+  printed_by: List<Face>,  // Any other route with the same words restores the card too.
+  parting: Text,
+  protest: Text?,  // This is none in the story, where nobody can be refused.
 }
 
 pub const queue_size = 7
@@ -25,7 +24,20 @@ pub const places: [Place; queue_size] = [0, 1, 2, 3, 4, 5, 6]
 
 pub fn Customer.card(self) -> Text { @words.join(" ") }
 
-pub fn Customer.is_forger(self) -> Bool { @printed_by is none }
+pub fn Customer.is_forger(self) -> Bool { @kind is :forger(_) }
+
+pub fn Customer.protest(self) -> Text? {
+  :honest(honest) = @kind else return none
+  honest.protest
+}
+
+// The routes that printed the honest cards among these, in order.
+pub fn original_routes(customers: [Customer]) -> List<List<Face>> {
+  customers.filter_map(customer => {
+    :honest(honest) = customer.kind else return none
+    copy honest.printed_by
+  })
+}
 
 // Once `served` customers have left, this one is among them, and didn't take their card away.
 pub spec fn is_pinned(queue: Queue, served: Int, place: Place) -> Bool {

@@ -2,7 +2,7 @@
 import random
 import ./cards
 import ./cast
-import ./customers { Customer, Queue, places, queue_size }
+import ./customers { Customer, Queue, original_routes, places, queue_size }
 import ./drums { Drum, Face, Lever }
 import ./plans { plans_for }
 import ./setup { JobNumber, Setup, cards_in_shop }
@@ -40,7 +40,7 @@ fn draw_queue(edit rng: random.Rng) -> Queue? {
 
 // No card needs some of the faults mended, so to mend all that she complains of is to miss par.
 fn draw_damage(queue: Queue, edit rng: random.Rng) -> Wiring {
-  printed = queue.filter_map(customer => customer.printed_by).join([])
+  printed = original_routes(queue).join([])
   needed_count = 11 + rng.below(6)
   spare_count = 3 + rng.below(3)
   faces = rng.sample(Face.all.filter(face => printed.has(face)), needed_count)

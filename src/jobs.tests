@@ -24,13 +24,15 @@ test "a job keeps the rules, by a plain search" (number: JobNumber) {
 }
 
 test "no card, name or line comes twice in a job" (number: JobNumber) {
-  texts = numbered(number).queue.flat_map(customer => [
-    customer.card(),
-    customer.title,
-    customer.arrival,
-    customer.parting,
-    customer.protest,
-  ])
+  texts = numbered(number).queue.flat_map(customer => {
+    lines: List<Text> = match customer.kind {
+      :honest(honest) => [honest.parting, honest.protest else panic("anyone can be refused")]
+      :forger(confession) => [confession]
+    }
+
+    [customer.card(), customer.title, customer.arrival] + lines
+  })
+
   expect Set.of(texts).size == texts.size
 }
 
@@ -84,7 +86,7 @@ test "some jobs have a faulty lever, a second forger, or a shorter way than the 
 fn is_faulty(setup: Setup, lug: Lug) -> Bool { setup.found.wire(lug) != makers_wire(lug) }
 
 fn solders_by_makers_routes(setup: Setup) -> Int {
-  printed = setup.queue.filter_map(customer => customer.printed_by).join([])
+  printed = original_routes(setup.queue).join([])
   lugs = Set.of([Lug.lever(:crank)] + printed.map(face => Lug.face(face)))
   lugs.count(lug => is_faulty(setup, lug))
 }

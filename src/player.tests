@@ -1,5 +1,5 @@
 // A player who keeps their own picture of the wires, and holds every printed line to it.
-import ./customers { Customer, Queue }
+import ./customers { Customer, Honest, Queue }
 import ./drums { Drum }
 import ./model { Wires, labels_on, letter, phrase, verdict, winding, wires_of, word_count }
 import ./printout { Printout, Speech, pin_drops, single_spaced, still_on_counter }
@@ -199,7 +199,7 @@ fn Player.expect_complaint(self, speech: Speech) {
   made = wires_of(as_made())
   suspects = @shop()
     .filter(customer => not @is_restored(customer))
-    .filter_map(customer => customer.printed_by)
+    .filter_map(customer => if customer.kind is :honest(honest) { honest.printed_by } else { none })
     .flat_map(route => [copy "crank"] + route.map(face => face.name.upper_ascii()))
   (kind, name) = match (suspects + made.keys()).first_where(lug => @wires[lug] != made[lug]) {
     some(lug) => {
@@ -296,7 +296,8 @@ fn Player.expect_change(edit self, edit out: Printout, wires: Wires) {
 
 fn Player.expect_happy_customers(edit self, edit out: Printout) {
   while @served < @queue.size and @shop().all(customer => @is_restored(customer)) {
-    expect out.prose() == @queue[@served].parting
+    :honest(honest) = @queue[@served].kind else panic("a forger never leaves happy")
+    expect out.prose() == honest.parting
     @served += 1
     @expect_saying(edit out, "bow")
     if @queue.get(@served) is some(next) {
@@ -319,12 +320,15 @@ fn Player.expect_refusal(edit self, edit out: Printout) {
   }
 
   if model.fewest_solders(@wires, @shop().map(present => present.card())) is not none {
-    expect out.prose() == "{customer.protest} (That costs 3 points.)"
+    :honest(Honest { protest: some(protest), .. }) =
+      customer.kind else panic("an honest customer protests")
+    expect out.prose() == "{protest} (That costs 3 points.)"
     @score += 3
     return
   }
 
-  expect out.prose() == customer.parting
+  :forger(confession) = customer.kind else panic("only a forger is sent away")
+  expect out.prose() == confession
   @refused.push(customer)
   @served += 1
   @expect_arrival(edit out, @queue[@served])

@@ -27,6 +27,13 @@ pub type Setup { pub readonly found: Wiring, pub readonly queue: Queue, pub read
     if @queue[place].is_forger() { @job is not none and 0 < place < queue_size - 1 }
   }
 
+  // Anyone in a job may be refused, so each honest customer there has a protest to make.
+  claim every place: Place {
+    if @job is not none {
+      @queue[place].is_forger() or @queue[place].protest() is not none
+    }
+  }
+
   // A job's par is right, and its first card doesn't start restored.
   claim if @job is some(job) {
     is_par(job.par, @found, @queue) and not can_say(@found, @queue[0].words)
@@ -55,9 +62,10 @@ pub fn Setup.of_story() -> Setup {
 }
 
 // Works out par. This is none unless every card is what it's said to be, the first needs some work,
-// and the first and the last are honest.
+// the first and the last are honest, and each honest customer has a protest.
 pub fn Setup.of_job(number: JobNumber, found: Wiring, take queue: Queue) -> Setup? {
   if queue[0].is_forger() or queue[queue_size - 1].is_forger() { return none }
+  if queue.any(customer => not customer.is_forger() and customer.protest() is none) { return none }
   if read_card(found, queue[0].words).is_restored { return none }
   if not places.all(place => is_rightly_marked(queue, place)) { return none }
   par = try fewest_solders(found, cards_in_shop(queue, queue_size))

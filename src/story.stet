@@ -1,5 +1,5 @@
 // The story's customers, in the order that they come.
-import ./customers { Customer, Queue }
+import ./customers { Customer, Honest, Queue }
 import ./drums { Face, words_along, words_of }
 import ./reading { can_say, says_card, speaks_each_face }
 import ./routes { is_route, spring, wire_after }
@@ -32,9 +32,8 @@ fn Character.customer(self) -> Customer {
     title: @title,
     year: @year,
     arrival: arrival(self),
-    parting: parting(self),
     words: words_along(@printed_by),
-    printed_by: @printed_by,
+    kind: :honest(Honest { printed_by: @printed_by, parting: parting(self), protest: none }),
   }
 }
 

@@ -1,15 +1,14 @@
 // What the machine means to say about itself. A thought is only a list of faces, and has to get
 // through the wires like any fortune.
 import random
-import ./customers { Customer }
+import ./customers { Customer, original_routes }
 import ./drums { Drum, Face }
 import ./wiring { Lug, Wire, Wiring, all_lugs, makers_wire }
 
 // The wire that troubles the machine most: the first that isn't as its maker left it along the
 // route that printed one of these cards, or else anywhere. No route printed a forgery.
 pub fn worst_fault(wiring: Wiring, unrestored: [Customer]) -> Lug? {
-  originals = unrestored.filter_map(customer => customer.printed_by)
-  suspects = originals.flat_map(route => lugs_on(route)) + all_lugs
+  suspects = original_routes(unrestored).flat_map(route => lugs_on(route)) + all_lugs
   suspects.first_where(lug => wiring.wire(lug) != makers_wire(lug))
 }
 

@@ -11,7 +11,7 @@ spec fn is_truthful(event: Event, queue: Queue, served: Int, wiring: Wiring) -> 
     :spoiled_on_counter(place) => place == served and not can_say(wiring, queue[place].words)
     :satisfied(place) => restores_shop(wiring, queue, place) and not queue[place].is_forger()
     :owned_up(place) => not could_be_served(queue, place)
-    :protested(place) => could_be_served(queue, place)
+    :protested(place) => could_be_served(queue, place) and queue[place].protest() is not none
     :all_restored => restores_shop(wiring, queue, queue_size)
     :good_as_new => wiring == as_made()
     :welcome | :first_steps | :help | :drums | :probed_drum(_) | :probed_lug(_) => true

@@ -98,8 +98,14 @@ fn event_lines(game: Game, event: Event) -> List<Text> {
     :spoiled_on_counter(place) => prose(
       "That has spoiled the card of {game.customer(place).title}, which is still on the counter."
     )
-    :satisfied(place) | :owned_up(place) => prose(game.customer(place).parting)
-    :protested(place) => prose("{game.customer(place).protest} (That costs 3 points.)")
+    :satisfied(place) | :owned_up(place) => match game.customer(place).kind {
+      :honest(honest) => prose(honest.parting)
+      :forger(confession) => prose(confession)
+    }
+    :protested(place) => {
+      protest = game.customer(place).protest() else panic("only a job's honest customers protest")
+      prose("{protest} (That costs 3 points.)")
+    }
     :nobody_to_refuse => prose("There's nobody at the counter.")
     :score(job) => [score_line(game.score(), job)]
     :only_for_jobs => prose("That's for jobs. To take one, start again with --job 1.")

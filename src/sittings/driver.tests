@@ -1,6 +1,6 @@
 // Drives random sittings. It makes up the lines to type, and the player checks each answer.
 import server/scenarios { becomes_true, start_command }
-import ../customers { Place, Queue }
+import ../customers { Place, Queue, original_routes }
 import ../drums { Drum, Face }
 import ../model { letter, lug_text, wire_text }
 import ../player { Player }
@@ -61,7 +61,7 @@ pub fn check_lines(
 }
 
 pub fn line_for(step: Step, queue: Queue, wires: model.Wires) -> Text {
-  originals = queue.filter_map(customer => customer.printed_by)
+  originals = original_routes(queue)
   match step {
     :listen(:lever(lever)) => "listen {lever.name}"
     :listen(:test_lead(drum)) => "listen {letter(drum)}"

@@ -1,5 +1,6 @@
 // The two warnings about a spoiled card.
 import server/scenarios
+import ../customers { original_routes }
 import ../main { with_tool }
 import ../model { lug_text, wire_text }
 import ../printout { pin_drops, single_spaced, still_on_counter }
@@ -45,8 +46,8 @@ test "each warning says where the spoiled card is, whoever brought it" (job: Job
     with scenarios {
   place = each(1..7)
   setup = setup_of(job)
-  cuts = setup.queue[..place]
-    .filter_map(customer => customer.printed_by?.last())
+  cuts = original_routes(setup.queue[..place])
+    .filter_map(route => route.last())
     .map(face => "cut {face.label()}")
   unwired = Map.of(all_lugs, lug => (lug_text(lug), wire_text(:loose)))
   solders = model.fewest_solders(unwired, [setup.queue[place].card()])
