@@ -39,26 +39,26 @@ pub fn original_routes(customers: [Customer]) -> List<List<Face>> {
   })
 }
 
-// Once `served` customers have left, this one is among them, and didn't take their card away.
-pub spec fn is_pinned(queue: Queue, served: Int, place: Place) -> Bool {
-  place < served and not queue[place].is_forger()
+// Once `departed` customers have left, this one is among them, and didn't take their card away.
+pub spec fn is_pinned(queue: Queue, departed: Int, place: Place) -> Bool {
+  place < departed and not queue[place].is_forger()
 }
 
 // This one is at the counter, or their card is pinned up.
-pub spec fn is_in_shop(queue: Queue, served: Int, place: Place) -> Bool {
-  place == served or is_pinned(queue, served, place)
+pub spec fn is_in_shop(queue: Queue, departed: Int, place: Place) -> Bool {
+  place == departed or is_pinned(queue, departed, place)
 }
 
 // All the cards in the shop hold at once.
-pub spec fn restores_shop(wiring: Wiring, queue: Queue, served: Int) -> Bool {
+pub spec fn restores_shop(wiring: Wiring, queue: Queue, departed: Int) -> Bool {
   every place: Place {
-    if is_in_shop(queue, served, place) { can_say(wiring, queue[place].words) }
+    if is_in_shop(queue, departed, place) { can_say(wiring, queue[place].words) }
   }
 }
 
-pub fn shop(queue: Queue, served: Int) -> List<Place> {
-  claim every place: Place { result.has(place) == is_in_shop(queue, served, place) }
+pub fn shop(queue: Queue, departed: Int) -> List<Place> {
+  claim every place: Place { result.has(place) == is_in_shop(queue, departed, place) }
   claim every at in 1..result.size { result[at - 1] < result[at] }
 
-  places.filter(place => place == served or (place < served and not queue[place].is_forger()))
+  places.filter(place => place == departed or (place < departed and not queue[place].is_forger()))
 }

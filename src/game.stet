@@ -56,19 +56,20 @@ table Charge    | points: u8 {
 }
 
 // `events` is what happened in the latest turn, and `heard` is the faces whose words are known.
-// `served` counts all who have left, forgers included.
+// `departed` counts those who have left, happy or turned away, so it's the place at the counter
+// too.
 pub type Game {
   pub readonly setup: Setup,
   pub readonly wiring: Wiring,
   pub readonly heard: Set<Face> = Set(),
   pub readonly events: List<Event> = [],
-  served: CustomerCount = 0,
+  departed: CustomerCount = 0,
   earlier_wires: List<(Lug, Wire)> = [],  // Each change, with where the wire led before it.
   charges: List<Charge> = [],
   last_listen: Saying? = none,
   rng: random.Rng,
 }
-  claim every event in @events { is_truthful(event, @setup.queue, @served, @wiring) }
+  claim every event in @events { is_truthful(event, @setup.queue, @departed, @wiring) }
   claim if @last_listen is some(saying) { is_finished(saying) and saying.route.size <= spring }
 
 fn is_restored(wiring: Wiring, customer: Customer) -> Bool {
@@ -80,7 +81,7 @@ fn is_restored(wiring: Wiring, customer: Customer) -> Bool {
 pub fn Game.new(take setup: Setup, seed: Int) -> Game {
   // The seed has no part in these.
   claim result.setup == old setup and result.wiring == (old setup).found
-  claim result.served == 0 and result.score() == 0 and result.last_listen is none
+  claim result.departed == 0 and result.score() == 0 and result.last_listen is none
 
   claim never panics except ["deep recursion"]
   claim terminates
@@ -93,7 +94,7 @@ pub fn Game.new(take setup: Setup, seed: Int) -> Game {
 }
 
 // Those whose cards are pinned up, and the one at the counter.
-fn Game.shop(self) -> List<Place> { shop(@setup.queue, @served) }
+fn Game.shop(self) -> List<Place> { shop(@setup.queue, @departed) }
 
 pub fn Game.customer(self, place: Place) -> read Customer { @setup.queue[place] }
 
@@ -106,7 +107,7 @@ fn Game.unrestored(self) -> List<Customer> {
 pub fn Game.score(self) -> Size { @charges.sum(charge => Int(charge.points)) }
 
 // The story has no score, and a job's is fixed once its last customer has left.
-fn Game.is_scoring(self) -> Bool { @setup.job is not none and @served < queue_size }
+fn Game.is_scoring(self) -> Bool { @setup.job is not none and @departed < queue_size }
 
 fn Game.charge(edit self, charge: Charge) {
   claim @score() - (old self).score() == if @is_scoring() { Int(charge.points) } else { 0 }
@@ -143,20 +144,20 @@ pub fn Game.play(edit self, command: Command) {
     @events.first() is some(:rewired(lug, was))
       and lug == moved_lug(old self, command)
       and was == (old @wiring).wire(lug)
-      and reports_change(@events, @setup.queue, old @wiring, @wiring, old @served, @served)
+      and reports_change(@events, @setup.queue, old @wiring, @wiring, old @departed, @departed)
   }
 
   // A forger who is refused owns up, and the turn reports all who come and go after that.
-  claim if sends_away(old self, command) { reports_refusal(@events, old @served, @served) }
+  claim if sends_away(old self, command) { reports_refusal(@events, old @departed, @departed) }
 
   // Customers leave only in those two kinds of turn, and then all who can do so. None comes back.
   claim if moves_wire(old self, command) or sends_away(old self, command) {
     is_settled(self)
   } else {
-    @served == old @served
+    @departed == old @departed
   }
 
-  claim @served >= old @served
+  claim @departed >= old @departed
 
   // The score rises by just what the command costs, and the job stays the same job.
   claim @score() == (old self).score() + cost_of(old self, command)
@@ -198,7 +199,7 @@ pub fn Game.play(edit self, command: Command) {
 
 fn Game.rewire(edit self, lug: Lug, wire: Wire) {
   claim @events.first() == :rewired(lug, was: (old @wiring).wire(lug))
-  claim reports_change(@events, @setup.queue, old @wiring, @wiring, old @served, @served)
+  claim reports_change(@events, @setup.queue, old @wiring, @wiring, old @departed, @departed)
   claim is_settled(self) and @score() == (old self).score()
 
   earlier = @wiring
@@ -206,7 +207,7 @@ fn Game.rewire(edit self, lug: Lug, wire: Wire) {
   @wiring.connect(lug, wire)
   for at, place in @shop() {
     invariant @events.first() == :rewired(lug, was: earlier.wire(lug))
-    invariant reports_cards(@events, @setup.queue, earlier, @wiring, @served, @shop()[..at])
+    invariant reports_cards(@events, @setup.queue, earlier, @wiring, @departed, @shop()[..at])
     invariant every event in @events {
       event is :rewired(_, _) | :pin_dropped(_) | :spoiled_on_counter(_) | :read(_, _)
     }
@@ -216,27 +217,27 @@ fn Game.rewire(edit self, lug: Lug, wire: Wire) {
 
   // The news of the cards is complete, and serving customers doesn't change it.
   spec present = @shop()
-  prove reports_cards(@events, @setup.queue, earlier, @wiring, old @served, present)
+  prove reports_cards(@events, @setup.queue, earlier, @wiring, old @departed, present)
   @serve_customers()
-  prove reports_cards(@events, @setup.queue, earlier, @wiring, old @served, present)
+  prove reports_cards(@events, @setup.queue, earlier, @wiring, old @departed, present)
   if @wiring == as_made() { @events.push(:good_as_new) }
   _ = @say(:lever(:gauge))
 
   // Nor do her closing remarks change any of the news.
   proof {
-    prove reports_cards(@events, @setup.queue, earlier, @wiring, old @served, present)
+    prove reports_cards(@events, @setup.queue, earlier, @wiring, old @departed, present)
     prove every place: Place { not follows_forger(@events, place) }
-    prove reports_customers(@events, old @served, @served)
+    prove reports_customers(@events, old @departed, @departed)
   }
 }
 
 fn Game.report_change(edit self, place: Place, earlier: Reading) {
-  proved require is_in_shop(@setup.queue, @served, place)
+  proved require is_in_shop(@setup.queue, @departed, place)
 
   reading = read_card(@wiring, @customer(place).words)
   if reading == earlier or (reading.is_restored and earlier.is_restored) { return }
   if earlier.is_restored {
-    @events.push(if place == @served { :spoiled_on_counter(place) } else { :pin_dropped(place) })
+    @events.push(if place == @departed { :spoiled_on_counter(place) } else { :pin_dropped(place) })
   }
 
   @read_out(place)
@@ -246,14 +247,14 @@ fn Game.refuse(edit self) {
   proved require @events.is_empty() and @setup.job is not none
 
   claim if sends_away(old self, :refuse) {
-    reports_refusal(@events, old @served, @served) and is_settled(self)
+    reports_refusal(@events, old @departed, @departed) and is_settled(self)
   } else {
-    answers(self, :refuse) and @served == old @served
+    answers(self, :refuse) and @departed == old @departed
   }
 
   claim @score() == (old self).score() + cost_of(old self, :refuse)
 
-  place = Place.of(@served) else return @events.push(:nobody_to_refuse)
+  place = Place.of(@departed) else return @events.push(:nobody_to_refuse)
   if not @customer(place).is_forger() {
     @charge(:wrong_refusal)
     @events.push(:protested(place))
@@ -261,7 +262,7 @@ fn Game.refuse(edit self) {
   }
 
   @events = [:owned_up(place)]
-  @served += 1
+  @departed += 1
   @admit(place + 1)  // The last customer is never a forger.
   @serve_customers()
 }
@@ -269,16 +270,16 @@ fn Game.refuse(edit self) {
 // A customer leaves happy only once every card in the shop is restored, so that a repair which
 // spoils an older card has to be put right. The next card may be restored already.
 fn Game.serve_customers(edit self) {
-  proved require reports_customers(@events, @served, @served)
+  proved require reports_customers(@events, @departed, @departed)
 
-  claim is_settled(self) and @served >= old @served
-  claim reports_customers(@events, old @served, @served) and keeps_news(old @events, @events)
+  claim is_settled(self) and @departed >= old @departed
+  claim reports_customers(@events, old @departed, @departed) and keeps_news(old @events, @events)
 
-  while Place.of(@served) is some(place) {
+  while Place.of(@departed) is some(place) {
     // Those who have left so far have been reported, after the news of the cards.
-    invariant @served >= old @served and keeps_news(old @events, @events)
-    invariant reports_customers(@events, old @served, @served)
-    decreases queue_size - @served
+    invariant @departed >= old @departed and keeps_news(old @events, @events)
+    invariant reports_customers(@events, old @departed, @departed)
+    decreases queue_size - @departed
 
     if not @shop().all(present => is_restored(@wiring, @customer(present))) { return }
 
@@ -287,13 +288,13 @@ fn Game.serve_customers(edit self) {
     prove not @setup.queue[place].is_forger()
     spec earlier = @events
     @events.push(:satisfied(place))
-    @served += 1
+    @departed += 1
     _ = @say(:lever(:bow))
-    if Place.of(@served) is some(next) { @admit(next) } else { @events.push(:all_restored) }
+    if Place.of(@departed) is some(next) { @admit(next) } else { @events.push(:all_restored) }
 
     // Without these steps, the proof is found only by a long search.
     proof {
-      one_more_served(earlier, @events[earlier.size..], old @served, place)
+      one_more_served(earlier, @events[earlier.size..], old @departed, place)
       prove @events == earlier + @events[earlier.size..]
     }
   }
@@ -328,7 +329,7 @@ fn Game.try_words(edit self, words: [Text]) {
 fn Game.say(edit self, source: Source) -> Saying {
   thought: List<Face> = match source {
     :lever(:gauge) => thoughts.condition(@wiring, @unrestored(), edit @rng)
-    :lever(:bow) => thoughts.thanks(@served)
+    :lever(:bow) => thoughts.thanks(@departed)
     :lever(:crank) | :test_lead(_) => []
   }
 

@@ -88,7 +88,7 @@ test "enough undos put every wire back" (commands: List<Command>) {
 test "each card arrives unrestored, and its repairs bring the next customer" {
   place = each(places)
   var game = game_after(place)
-  expect game.served == place and game.events.has(:arrived(place))
+  expect game.departed == place and game.events.has(:arrived(place))
   expect not is_restored(game.wiring, story.queue()[place])
   game.enter(repairs[place])
   expect game.events.has(:satisfied(place))
@@ -99,16 +99,16 @@ test "a repair that spoils an older card keeps the customer waiting" {
   var game = game_after(4)
   game.enter("solder e5 f")  // This is the wrong GOAT.
   expect is_restored(game.wiring, story.queue()[thrupp]) and game.events.has(:pin_dropped(pask))
-  expect game.served == 4
+  expect game.departed == 4
   game.enter("solder c4 i; solder e5 bell")
-  expect game.served == 5
+  expect game.departed == 5
 }
 
 test "a card that is restored before it arrives is served at once" {
   var game = story_game()
   game.enter("{repairs[1]}; {repairs[0]}")
   expect game.events.has(:satisfied(odell)) and game.events.has(:satisfied(pask))
-  expect game.served == 2
+  expect game.departed == 2
 }
 
 test "a card can be spoiled after the finale, which comes only once" {
@@ -124,7 +124,7 @@ test "any mess can be put right" (commands: List<Command>) {
   var game = story_game()
   for command in commands { game.play(command) }
   for lug in all_lugs { game.play(:solder(lug, makers_wire(lug))) }
-  expect game.served == 7 and story.queue().all(customer => is_restored(game.wiring, customer))
+  expect game.departed == 7 and story.queue().all(customer => is_restored(game.wiring, customer))
 }
 
 // The words of each saying in the latest turn that started from this lever.
@@ -183,7 +183,7 @@ test "mending what troubles the machine always ends in a whole machine" (command
     game.play(:solder(lug, makers_wire(lug)))
   }
 
-  expect game.served == 7 and game.events.has(:good_as_new)
+  expect game.departed == 7 and game.events.has(:good_as_new)
   expect game.sayings(:gauge) == ["I FEEL LIKE A GOLDEN FIDDLE AT LAST"]
 }
 
@@ -226,7 +226,7 @@ fn own_job(routes: [List<Face>], forger: Place?) -> Setup? {
 fn at_second_card(routes: [List<Face>], forger: Place?) -> Game {
   var game = Game.new(own_job(routes, forger) else panic("the cards are rightly marked"), seed: 1)
   game.enter("solder crank a")
-  expect game.served == 1
+  expect game.departed == 1
   game
 }
 
@@ -236,7 +236,7 @@ test "a forgery is restored only by spoiling a pinned card, and its forger can b
   expect game.wiring == as_made()
   game.enter("solder D2 I")
   expect is_restored(game.wiring, game.customer(1)) and game.events.has(:pin_dropped(0))
-  expect game.served == 1
+  expect game.departed == 1
 
   // The next card is restored, but its customer has to wait for the spoiled one.
   game.enter("refuse")
@@ -260,7 +260,7 @@ test "a card that another route could restore won't do as a forgery, or as an ho
 test "an honest customer who is refused protests and stays" {
   var game = at_second_card([tall_sailor], forger: none)
   game.enter("refuse; refuse")
-  expect game.events == [:protested(1)] and game.served == 1 and game.score() == 1 + 6
+  expect game.events == [:protested(1)] and game.departed == 1 and game.score() == 1 + 6
 }
 
 test "the gauge passes over a forgery" {

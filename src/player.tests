@@ -14,7 +14,7 @@ pub data Player {
   par: Int,
   wires: Wires,
   past: List<Wires> = [],
-  served: Int = 0,
+  departed: Int = 0,
   refused: List<Customer> = [],
   score: Int = 0,
   heard: Set<Text> = Set(),
@@ -102,7 +102,7 @@ pub fn Player.expect_answer(edit self, line: Str, printed: Str) {
 }
 
 fn Player.shop(self) -> List<Customer> {
-  @queue.first_items(@served + 1).filter(customer => not @refused.has(customer))
+  @queue.first_items(@departed + 1).filter(customer => not @refused.has(customer))
 }
 
 fn Player.is_restored(self, customer: Customer) -> Bool {
@@ -275,7 +275,7 @@ fn Player.expect_solder(edit self, edit out: Printout, lug: Str, wire: Str) {
     return
   }
 
-  if wire != "loose" and @served < 7 { @score += 1 }
+  if wire != "loose" and @departed < 7 { @score += 1 }
   @past.push(@wires)
   var wires = copy @wires
   wires[lug] = wire
@@ -295,12 +295,12 @@ fn Player.expect_change(edit self, edit out: Printout, wires: Wires) {
 }
 
 fn Player.expect_happy_customers(edit self, edit out: Printout) {
-  while @served < @queue.size and @shop().all(customer => @is_restored(customer)) {
-    :honest(honest) = @queue[@served].kind else panic("a forger never leaves happy")
+  while @departed < @queue.size and @shop().all(customer => @is_restored(customer)) {
+    :honest(honest) = @queue[@departed].kind else panic("a forger never leaves happy")
     expect out.prose() == honest.parting
-    @served += 1
+    @departed += 1
     @expect_saying(edit out, "bow")
-    if @queue.get(@served) is some(next) {
+    if @queue.get(@departed) is some(next) {
       @expect_arrival(edit out, next)
     } else if @job is some(number) {
       expect out.prose() == "JOB {number} DONE. Score {@score}, par {@par}." and @score >= @par
@@ -314,7 +314,7 @@ fn Player.expect_happy_customers(edit self, edit out: Printout) {
 
 // The player tells a forgery from the cards alone.
 fn Player.expect_refusal(edit self, edit out: Printout) {
-  customer = @queue.get(@served) else {
+  customer = @queue.get(@departed) else {
     expect out.prose() == "There's nobody at the counter."
     return
   }
@@ -330,8 +330,8 @@ fn Player.expect_refusal(edit self, edit out: Printout) {
   :forger(confession) = customer.kind else panic("only a forger is sent away")
   expect out.prose() == confession
   @refused.push(customer)
-  @served += 1
-  @expect_arrival(edit out, @queue[@served])
+  @departed += 1
+  @expect_arrival(edit out, @queue[@departed])
   @expect_happy_customers(edit out)
 }
 
@@ -341,7 +341,7 @@ fn Player.expect_news(edit self, edit out: Printout, customer: Customer, before:
   now = verdict(@wires, customer.card())
   if was.is_restored and now.is_restored { return }
   if was.is_restored {
-    is_at_counter = @queue.find(customer) == @served
+    is_at_counter = @queue.find(customer) == @departed
     expect out.prose()
       == if is_at_counter { still_on_counter(customer.title) } else { pin_drops(customer.title) }
   }

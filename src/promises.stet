@@ -87,7 +87,7 @@ pub fn any_mess_can_be_won(take game: Game) -> Bool {
   proof same_wires(game.wiring, as_made())
 
   refuse_the_rest(edit game)
-  game.served == queue_size
+  game.departed == queue_size
     and game.setup.queue.all(customer => customer.is_forger() or is_restored(game.wiring, customer))
 }
 
@@ -130,7 +130,7 @@ pub fn par_can_be_made(setup: Setup, seed: Int, target: Wiring) -> Bool {
   }
 
   refuse_the_rest(edit game)
-  game.served == queue_size and game.score() <= solders_between(found, target)
+  game.departed == queue_size and game.score() <= solders_between(found, target)
 }
 
 // One turn of the above.
@@ -151,14 +151,14 @@ fn move_wire(edit game: Game, lug: Lug, wire: Wire) {
 fn refuse_the_rest(edit game: Game) {
   proved require is_settled(game) and restores_shop(game.wiring, game.setup.queue, queue_size)
 
-  claim game.served == queue_size and game.score() == (old game).score()
+  claim game.departed == queue_size and game.score() == (old game).score()
   claim game.wiring == old game.wiring and game.setup == old game.setup
   claim terminates
 
-  while game.served < queue_size {
+  while game.departed < queue_size {
     invariant game.wiring == old game.wiring and game.setup == old game.setup
     invariant is_settled(game) and game.score() == (old game).score()
-    decreases queue_size - game.served
+    decreases queue_size - game.departed
 
     game.play(:refuse)
     proof same_wires(game.wiring, old game.wiring)
@@ -187,7 +187,7 @@ pub fn par_cannot_be_beaten(setup: Setup, seed: Int, commands: [Command]) -> Boo
     pay_on(edit game, command, job)
   }
 
-  game.served < queue_size or game.score() >= job.par
+  game.departed < queue_size or game.score() >= job.par
 }
 
 // One turn of the above.
@@ -199,7 +199,7 @@ fn pay_on(edit game: Game, command: Command, job: Job) {
 
   game.play(command)
   proof {
-    if old game.served < queue_size {
+    if old game.departed < queue_size {
       spec paid: Lug? = if command is :solder(lug, _) and cost_of(old game, command) == 1 {
         lug
       } else {
@@ -218,7 +218,7 @@ fn pay_on(edit game: Game, command: Command, job: Job) {
         lug => has_new_wire(game, lug),
       )
       prove all_lugs.count(lug => has_new_wire(game, lug)) <= game.score()
-      if game.served == queue_size {
+      if game.departed == queue_size {
         prove game.events.has(:all_restored)
         prove restores_shop(game.wiring, game.setup.queue, queue_size)
         prove solders_between(game.setup.found, game.wiring) >= job.par
@@ -235,7 +235,7 @@ fn pay_on(edit game: Game, command: Command, job: Job) {
 
 // Until the job is done, each lug with a new wire has cost a point.
 spec fn is_paid_for(game: Game, par: Int) -> Bool {
-  if game.served == queue_size { return game.score() >= par }
+  if game.departed == queue_size { return game.score() >= par }
   game.score() >= all_lugs.count(lug => has_new_wire(game, lug))
 }
 

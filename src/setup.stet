@@ -86,10 +86,10 @@ fn is_rightly_marked(queue: Queue, place: Place) -> Bool {
   can_restore_together([card]) and not can_restore_together(cards_in_shop(queue, place))
 }
 
-pub fn cards_in_shop(queue: Queue, served: Int) -> List<List<Text>> {
+pub fn cards_in_shop(queue: Queue, departed: Int) -> List<List<Text>> {
   claim every wiring: Wiring {
-    says_all(wiring, result) == restores_shop(wiring, queue, served)
+    says_all(wiring, result) == restores_shop(wiring, queue, departed)
   }
 
-  shop(queue, served).map(place => copy queue[place].words)
+  shop(queue, departed).map(place => copy queue[place].words)
 }

@@ -42,8 +42,8 @@ table seat_of(fault: Lug) -> Drum {
 
 fn name_of(drum: Drum) -> Face { Drum.inkwell.faces()[Int(drum)] }
 
-// The machine grows fonder of the tinkerer with each customer served.
-pub table thanks(served: Int) -> List<Face> {
+// The machine grows fonder of the tinkerer with each customer who leaves, even a forger.
+pub table thanks(departed: Int) -> List<Face> {
   0 or 1 => [:h1, :c3, :d2, :e1, :f5]
   2      => [:h2, :c3, :d3, :e1, :f2]
   3      => [:h1, :c3, :d3, :e4]

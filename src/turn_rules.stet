@@ -1,14 +1,14 @@
 // What a turn has to do. The game's claims are stated in these terms.
 part of game
 
-spec fn is_truthful(event: Event, queue: Queue, served: Int, wiring: Wiring) -> Bool {
+spec fn is_truthful(event: Event, queue: Queue, departed: Int, wiring: Wiring) -> Bool {
   match event {
     :said(saying) | :repeated(saying) => follows_wiring(wiring, saying) and is_finished(saying)
     :read(place, reading) => is_best_reading(reading, wiring, queue[place].words)
     :asked(words, reading) => is_best_reading(reading, wiring, words)
     :pin_dropped(place) =>
-      is_pinned(queue, served, place) and not can_say(wiring, queue[place].words)
-    :spoiled_on_counter(place) => place == served and not can_say(wiring, queue[place].words)
+      is_pinned(queue, departed, place) and not can_say(wiring, queue[place].words)
+    :spoiled_on_counter(place) => place == departed and not can_say(wiring, queue[place].words)
     :satisfied(place) => restores_shop(wiring, queue, place) and not queue[place].is_forger()
     :owned_up(place) => not could_be_served(queue, place)
     :protested(place) => could_be_served(queue, place) and queue[place].protest() is not none
@@ -22,7 +22,7 @@ spec fn is_truthful(event: Event, queue: Queue, served: Int, wiring: Wiring) -> 
 
 // Nobody is kept waiting while every card in the shop is restored.
 spec fn is_settled(game: Game) -> Bool {
-  game.served == queue_size or not restores_shop(game.wiring, game.setup.queue, game.served)
+  game.departed == queue_size or not restores_shop(game.wiring, game.setup.queue, game.departed)
 }
 
 spec fn wire_after_command(game: Game, command: Command, lug: Lug) -> Wire {
@@ -52,12 +52,12 @@ spec fn moves_wire(game: Game, command: Command) -> Bool {
 // ones.
 spec fn sends_away(game: Game, command: Command) -> Bool {
   command is :refuse
-    and game.served < queue_size
-    and not could_be_served(game.setup.queue, game.served)
+    and game.departed < queue_size
+    and not could_be_served(game.setup.queue, game.departed)
 }
 
 spec fn cost_of(game: Game, command: Command) -> Int {
-  if game.setup.job is none or game.served == queue_size { return 0 }
+  if game.setup.job is none or game.departed == queue_size { return 0 }
   match command {
     :solder(_, :drum(_) | :bell) if moves_wire(game, command) => 1
     :refuse if not sends_away(game, command) => 3
@@ -75,7 +75,7 @@ spec fn is_reading_of(event: Event, place: Place) -> Bool {
 
 // The events of a turn that moves no wire. That each of them is true is left to `is_truthful`.
 spec fn answers(game: Game, command: Command) -> Bool {
-  Game { events, setup, served, .. } = game
+  Game { events, setup, departed, .. } = game
   match command {
     :listen(source) => events is [event] and is_saying_from(event, source)
     :again => match game.last_listen {
@@ -88,13 +88,13 @@ spec fn answers(game: Game, command: Command) -> Bool {
     :probe_lug(lug) => events is [:probed_lug(probed)] and probed == lug
     :solder(lug, _) => events is [:left_alone(left)] and left == lug
     :undo => events is [:nothing_to_undo]
-    :cards => events.size == shop(setup.queue, served).size
-      and every at, event in events { is_reading_of(event, shop(setup.queue, served)[at]) }
+    :cards => events.size == shop(setup.queue, departed).size
+      and every at, event in events { is_reading_of(event, shop(setup.queue, departed)[at]) }
     :ask(words) => events is [:asked(tried, _)] and tried == words
     :refuse | :score if setup.job is none => events is [:only_for_jobs]
     :score => events is [:score(job)] and job == setup.job
-    :refuse if served == queue_size => events is [:nobody_to_refuse]
-    :refuse => events is [:protested(place)] and place == served
+    :refuse if departed == queue_size => events is [:nobody_to_refuse]
+    :refuse => events is [:protested(place)] and place == departed
     :help => events is [:help]
     :quit => events is [thanks, :farewell] and is_saying_from(thanks, :lever(:bow))
   }
@@ -106,32 +106,32 @@ spec fn moved_lug(game: Game, command: Command) -> Lug? {
 }
 
 // The events of a turn that took the wiring from `before` to `after`, and the number of customers
-// served from `were_served` to `served`.
+// who have left from `had_departed` to `departed`.
 spec fn reports_change(
   events: [Event],
   queue: Queue,
   before: Wiring,
   after: Wiring,
-  were_served: Int,
-  served: Int,
+  had_departed: Int,
+  departed: Int,
 ) -> Bool {
   opaque
 
-  reports_cards(events, queue, before, after, were_served, shop(queue, were_served))
-    and reports_customers(events, were_served, served)
+  reports_cards(events, queue, before, after, had_departed, shop(queue, had_departed))
+    and reports_customers(events, had_departed, departed)
     and events.has(:good_as_new) == (after == as_made())
     and events.last() is some(last)
     and is_saying_from(last, :lever(:gauge))
 }
 
 // The events of a turn that sent away the forger at this place.
-spec fn reports_refusal(events: [Event], forger: Int, served: Int) -> Bool {
+spec fn reports_refusal(events: [Event], forger: Int, departed: Int) -> Bool {
   opaque
 
   events.first() is some(:owned_up(place))
     and place == forger
-    and forger < served
-    and reports_customers(events, forger + 1, served)
+    and forger < departed
+    and reports_customers(events, forger + 1, departed)
 }
 
 // Of the cards at these places, each one that the change spoiled is called spoiled, and no other
@@ -159,12 +159,12 @@ spec fn reports_cards(
 
 // Customers leave and arrive in their order. Each who leaves gets a bow, each who arrives has their
 // card tried, and the finale comes as the last one leaves.
-spec fn reports_customers(events: [Event], were_served: Int, served: Int) -> Bool {
-  events.has(:all_restored) == (were_served < served and served == queue_size)
-    and events.count(event => is_saying_from(event, :lever(:bow))) == served - were_served
+spec fn reports_customers(events: [Event], had_departed: Int, departed: Int) -> Bool {
+  events.has(:all_restored) == (had_departed < departed and departed == queue_size)
+    and events.count(event => is_saying_from(event, :lever(:bow))) == departed - had_departed
     and every place: Place {
-      has_arrived = were_served < place <= served or follows_forger(events, place)
-      events.has(:satisfied(place)) == (were_served <= place < served)
+      has_arrived = had_departed < place <= departed or follows_forger(events, place)
+      events.has(:satisfied(place)) == (had_departed <= place < departed)
         and events.has(:arrived(place)) == has_arrived
         and if has_arrived { reads_out(events, place) }
     }
@@ -186,8 +186,8 @@ spec fn keeps_news(earlier: [Event], later: [Event]) -> Bool {
 }
 
 // `added` is the events of one customer's leaving, and of what follows it.
-proof fn one_more_served(earlier: [Event], added: [Event], were_served: Int, place: Place) {
-  require were_served <= place and reports_customers(earlier, were_served, place)
+proof fn one_more_served(earlier: [Event], added: [Event], had_departed: Int, place: Place) {
+  require had_departed <= place and reports_customers(earlier, had_departed, place)
   require added.size >= 3 and added[0] == :satisfied(place)
   require is_saying_from(added[1], :lever(:bow))
   require match Place.of(place + 1) {
@@ -195,5 +195,5 @@ proof fn one_more_served(earlier: [Event], added: [Event], were_served: Int, pla
     none => added.size == 3 and added[2] == :all_restored
   }
 
-  claim reports_customers(earlier + added, were_served, place + 1)
+  claim reports_customers(earlier + added, had_departed, place + 1)
 }

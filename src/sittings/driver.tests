@@ -98,7 +98,7 @@ pub fn solder_line(lug: Str, wire: Wire) -> Text {
 
 // The fewest solders for the first customers, by the model's own search, and then a refusal for
 // each forger among them.
-pub fn lines_to_serve(setup: Setup, count: Int) -> List<Text> {
+pub fn lines_to_see_off(setup: Setup, count: Int) -> List<Text> {
   honest = setup.queue[..count]
     .filter(customer => not customer.is_forger())
     .map(customer => customer.card())

@@ -7,7 +7,7 @@ import ../model { lug_text }
 import ../printout { single_spaced }
 import ../setup { JobNumber }
 import ../wiring { all_lugs }
-import ./driver { HeadStart, Step, check_lines, checked_sitting, lines_to_serve }
+import ./driver { HeadStart, Step, check_lines, checked_sitting, lines_to_see_off }
 import ./program { sitting }
 
 const every_probe: Text = all_lugs.map(lug => "probe {lug_text(lug)}\n").join("")
@@ -23,7 +23,7 @@ fn probed_wires(printed: Str) -> List<Text> {
 
 fn par_of(number: JobNumber) -> Int { jobs.numbered(number).job?.par else panic("it's a job") }
 
-fn par_round(number: JobNumber) -> List<Text> { lines_to_serve(jobs.numbered(number), 7) }
+fn par_round(number: JobNumber) -> List<Text> { lines_to_see_off(jobs.numbered(number), 7) }
 
 test "a job opens with its par and a warning" with scenarios {
   number = each(1, 12, 9999)
@@ -93,6 +93,6 @@ test "any job can be done in par, with its solders in any order" (number: JobNum
   rng.shuffle(edit lines[..par_of(number)])
   with_tool(() => {
     player = check_lines(lines.size, seed, number, (at, _) => copy lines[at])
-    expect player.served == 7 and player.score == player.par
+    expect player.departed == 7 and player.score == player.par
   })
 }

@@ -64,6 +64,6 @@ test "each line agrees with the wires as the story is won, spoiled and undone" w
     + List.filled(21, Step.undo)
   with_tool(() => {
     player = checked_sitting(steps, seed: 1)
-    expect player.served == 7 and player.past.is_empty()
+    expect player.departed == 7 and player.past.is_empty()
   })
 }

@@ -6,7 +6,7 @@ import ../model { lug_text, wire_text }
 import ../printout { pin_drops, single_spaced, still_on_counter }
 import ../setup { JobNumber }
 import ../wiring { all_lugs }
-import ./driver { check_lines, lines_to_serve }
+import ./driver { check_lines, lines_to_see_off }
 import ./program { setup_of, sitting }
 
 fn warnings(printed: Str) -> List<Text> {
@@ -52,7 +52,8 @@ test "each warning says where the spoiled card is, whoever brought it" (job: Job
   unwired = Map.of(all_lugs, lug => (lug_text(lug), wire_text(:loose)))
   solders = model.fewest_solders(unwired, [setup.queue[place].card()])
     else panic("any one card can be restored")
-  lines = lines_to_serve(setup, place) + cuts + solders + ["cut crank", "undo", "solder crank bell"]
+  lines =
+    lines_to_see_off(setup, place) + cuts + solders + ["cut crank", "undo", "solder crank bell"]
   with_tool(() => {
     _ = check_lines(lines.size, seed, job, (at, _) => copy lines[at])
   })
