@@ -50,9 +50,10 @@ pub type Event =
 
 type CustomerCount = Int where 0 <= it <= queue_size
 
-table Charge    | points: u8 {
-  solder        | 1
-  wrong_refusal | 3
+// What costs points in a job. All that the player is told about costs comes from here.
+pub table Charge | points: u8 {
+  solder         | 1
+  wrong_refusal  | 3
 }
 
 // `events` is what happened in the latest turn, and `heard` is the faces whose words are known.

@@ -5,7 +5,9 @@ import ./reading { can_say, read_card }
 import ./story
 import ./wiring { Wiring, as_found, as_made }
 
-pub type JobNumber = Int where 1 <= it <= 9999
+pub const last_job = 9999
+
+pub type JobNumber = Int where 1 <= it <= last_job
 
 pub data Job { number: JobNumber, par: Size }
 

@@ -56,6 +56,7 @@ spec fn sends_away(game: Game, command: Command) -> Bool {
     and not could_be_served(game.setup.queue, game.departed)
 }
 
+// The costs are written out here, and not taken from `Charge`, so that a slip there fails a proof.
 spec fn cost_of(game: Game, command: Command) -> Int {
   if game.setup.job is none or game.departed == queue_size { return 0 }
   match command {

@@ -3,10 +3,10 @@ import printf
 import unicode/wrapping
 import ./customers { Customer, Place }
 import ./drums { Drum, Face }
-import ./game { Event, Game }
+import ./game { Charge, Event, Game }
 import ./reading { Reading }
 import ./routes { Saying, Source, spring }
-import ./setup { Job }
+import ./setup { Job, last_job }
 import ./wiring { Lug, Wire }
 
 const width = 76
@@ -20,9 +20,9 @@ const welcome = """
   """
 
 const job_briefing = """
-  Madame Voltana is back on your workbench, and seven customers are on their way. Each solder that moves a wire costs 1 point, and low is good. Par is the fewest solders that restore all the honest cards at once, by any routes.
+  Madame Voltana is back on your workbench, and seven customers are on their way. Each solder that moves a wire costs {price(:solder)}, and low is good. Par is the fewest solders that restore all the honest cards at once, by any routes.
 
-  Beware of forgers. One or two of the cards can't be restored together with those that are pinned up, however you wire her. Type refuse to turn a forger away, but refusing an honest customer costs 3 points.
+  Beware of forgers. One or two of the cards can't be restored together with those that are pinned up, however you wire her. Type refuse to turn a forger away, but refusing an honest customer costs {price(:wrong_refusal)}.
   """
 
 const first_steps = """
@@ -34,7 +34,7 @@ const finale = """
 
   They hang in a row over the bench, all true at once. Outside, the lamps are coming on along the pier. Nobody brought a card for her own voice, though. Stay and mend whatever still hurts, or type quit.
 
-  There are also 9999 numbered jobs, each with its own damage and customers. To take one, start again with --job 1.
+  There are also {last_job} numbered jobs, each with its own damage and customers. To take one, start again with --job 1.
   """
 
 const help = """
@@ -55,7 +55,7 @@ const help = """
   """
 
 const jobs_help = """
-  Start with --job N, from 1 to 9999, to play a numbered job in place of the story. Each solder that moves a wire costs 1 point, and refusing an honest customer costs 3. All else is free, but undo gives no points back. Par is the fewest solders that restore all the honest cards at once. A card is forged if no wiring could restore it together with the pinned ones.
+  Start with --job N, from 1 to {last_job}, to play a numbered job in place of the story. Each solder that moves a wire costs {price(:solder)}, and refusing an honest customer costs {Charge.wrong_refusal.points}. All else is free, but undo gives no points back. Par is the fewest solders that restore all the honest cards at once. A card is forged if no wiring could restore it together with the pinned ones.
   """
 
 // The lines for the latest turn, with a blank line after each event.
@@ -104,7 +104,7 @@ fn event_lines(game: Game, event: Event) -> List<Text> {
     }
     :protested(place) => {
       protest = game.customer(place).protest() else panic("only a job's honest customers protest")
-      prose("{protest} (That costs 3 points.)")
+      prose("{protest} (That costs {price(:wrong_refusal)}.)")
     }
     :nobody_to_refuse => prose("There's nobody at the counter.")
     :score(job) => [score_line(game.score(), job)]
@@ -118,6 +118,8 @@ fn event_lines(game: Game, event: Event) -> List<Text> {
     :farewell => prose("You put down the iron and draw the dust sheet over her.")
   }
 }
+
+fn price(charge: Charge) -> Text { Int(charge.points).with_noun("point") }
 
 fn score_line(score: Int, job: Job) -> Text { "Score {score}, par {job.par}." }
 

@@ -34,6 +34,14 @@ test "a job opens with its par and a warning" with scenarios {
   })
 }
 
+test "help gives the numbers of the jobs, and what costs points" with scenarios {
+  with_tool(() => {
+    printed = single_spaced(sitting("help"))
+    expect printed.contains("Start with --job N, from 1 to 9999, to play")
+    expect printed.contains("a wire costs 1 point, and refusing an honest customer costs 3. All")
+  })
+}
+
 test "only a solder that moves a wire and a wrong refusal cost points" with scenarios {
   number = each(1, 12, 9999)
   elsewhere = if jobs.numbered(number).found.wire(:face(:a1)) == :drum(:jug) { "I" } else { "J" }
