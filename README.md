@@ -79,7 +79,7 @@ Jobs:
 
 Working out a turn and putting it into words always end, however the wires loop. Neither crashes, unless memory or the stack runs out.
 
-For the exact claims, start with src/game.stet, src/turn_rules.stet, src/promises.stet and src/setup.stet.
+For the exact claims, start with src/game.stet, src/turn_rules.stet, src/promises/ and src/setup.stet.
 
 ## What's only tested
 

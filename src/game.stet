@@ -1,5 +1,8 @@
 // One sitting at the workbench. It turns each command into events, which the view puts into words.
-part turn_rules, promises
+//
+// The parts in promises/ are about what takes several turns. Each plays those turns on any game at
+// all, and its claim says how that has to end. The program itself never calls them.
+part turn_rules, promises/again, promises/par, promises/undo, promises/winning
 
 import random
 import ./commands { Command }

@@ -1,95 +1,5 @@
-// Promises that take several turns to keep. Each function plays them on any game at all, and its
-// claim says how that has to end. The program itself never calls them.
+// The promise that a job can be finished in par, and never in less.
 part of game
-
-// Whatever the tinkerer does from here on, undoing it puts every wire back where it is now.
-pub fn undo_takes_back(take game: Game, commands: [Command]) -> Bool {
-  claim result
-  claim terminates
-
-  start = game.wiring
-  kept = game.earlier_wires.size
-  for command in commands {
-    // The way back to the start is never lost.
-    invariant unwinds_to(game, kept, start)
-
-    // An undo of older work would go back past the start.
-    if command is not :undo or game.earlier_wires.size > kept {
-      play_on(edit game, command, kept, start)
-    }
-  }
-
-  while game.earlier_wires.size > kept {
-    decreases game.earlier_wires.size
-
-    play_on(edit game, :undo, kept, start)
-  }
-
-  proof same_wires(game.wiring, start)
-
-  game.wiring == start
-}
-
-// One turn of the above, so that its proof needs only the claims of `play`.
-fn play_on(edit game: Game, command: Command, kept: Size, start: Wiring) {
-  proved require unwinds_to(game, kept, start)
-  proved require command is not :undo or game.earlier_wires.size > kept
-
-  claim unwinds_to(game, kept, start)
-  claim if command is :undo { game.earlier_wires.size < old game.earlier_wires.size }
-  claim terminates
-
-  game.play(command)
-}
-
-// Taking back all but the first `kept` changes would give this wiring.
-spec fn unwinds_to(game: Game, kept: Int, wiring: Wiring) -> Bool {
-  0 <= kept <= game.earlier_wires.size and every lug: Lug {
-    wire_before(game.earlier_wires[kept..], lug, game.wiring.wire(lug)) == wiring.wire(lug)
-  }
-}
-
-spec fn wire_before(changes: [(Lug, Wire)], lug: Lug, now: Wire) -> Wire {
-  (changed, was) = changes.last() else return now
-  wire_before(changes[..changes.size - 1], lug, if changed == lug { was } else { now })
-}
-
-// A turn has the same events, and leaves the same game, whether or not `again` came before it.
-pub fn again_changes_nothing(take game: Game, command: Command) -> ProofOnly<Bool> {
-  claim result
-  claim terminates
-
-  var repeating = copy game
-  repeating.play(:again)
-  repeating.play(command)
-  game.play(command)
-  proof_only(identical(repeating, game))
-}
-
-// Whatever the mess, soldering each wire as its maker did restores every honest card, and refusing
-// whoever is then left waiting empties the queue.
-pub fn any_mess_can_be_won(take game: Game) -> Bool {
-  claim result
-  claim terminates
-
-  // Customers leave when a wire moves, and this makes sure that one will.
-  game.play(:solder(:lever(:crank), :loose))
-  for at, lug in all_lugs {
-    // Each lug so far is mended, and once the crank has moved, nobody is waiting needlessly.
-    invariant every done in all_lugs[..at] { game.wiring.wire(done) == makers_wire(done) }
-    invariant game.wiring.wire(:lever(:crank)) == :loose or is_settled(game)
-
-    game.play(:solder(lug, makers_wire(lug)))
-  }
-
-  // The loop missed no lug, so the whole wiring is the maker's.
-  proof lists_every_lug()
-  proof same_wires(game.wiring, as_made())
-
-  refuse_the_rest(edit game)
-  game.departed == queue_size
-    and game.setup.queue.all(customer => customer.is_forger() or is_restored(game.wiring, customer))
-}
 
 // Soldering the way to any wiring that restores the honest cards, and then refusing whoever is left
 // waiting, finishes a job and costs only those solders. By `is_par`, one such wiring takes just
@@ -116,7 +26,9 @@ pub fn par_can_be_made(setup: Setup, seed: Int, target: Wiring) -> Bool {
       <= all_lugs[..at].count(done => needs_solder(found.wire(done), target.wire(done)))
 
     wire = target.wire(lug)
-    if needs_solder(game.wiring.wire(lug), wire) { move_wire(edit game, lug, wire) }
+    if needs_solder(game.wiring.wire(lug), wire) {
+      solder_for_at_most_a_point(edit game, lug, wire)
+    }
   }
 
   prove every lug: Lug {
@@ -133,8 +45,8 @@ pub fn par_can_be_made(setup: Setup, seed: Int, target: Wiring) -> Bool {
   game.departed == queue_size and game.score() <= solders_between(found, target)
 }
 
-// One turn of the above.
-fn move_wire(edit game: Game, lug: Lug, wire: Wire) {
+// Moves just this wire, for a point at most, and leaves nobody waiting who could be served.
+fn solder_for_at_most_a_point(edit game: Game, lug: Lug, wire: Wire) {
   proved require wire != game.wiring.wire(lug)
 
   claim game.setup == old game.setup and is_settled(game) and game.score() <= (old game).score() + 1
@@ -145,24 +57,6 @@ fn move_wire(edit game: Game, lug: Lug, wire: Wire) {
   claim terminates
 
   game.play(:solder(lug, wire))
-}
-
-// With every honest card restored, only a forger is ever left waiting.
-fn refuse_the_rest(edit game: Game) {
-  proved require is_settled(game) and restores_shop(game.wiring, game.setup.queue, queue_size)
-
-  claim game.departed == queue_size and game.score() == (old game).score()
-  claim game.wiring == old game.wiring and game.setup == old game.setup
-  claim terminates
-
-  while game.departed < queue_size {
-    invariant game.wiring == old game.wiring and game.setup == old game.setup
-    invariant is_settled(game) and game.score() == (old game).score()
-    decreases queue_size - game.departed
-
-    game.play(:refuse)
-    proof same_wires(game.wiring, old game.wiring)
-  }
 }
 
 // However a job is played, it's never finished for less than par.
@@ -184,14 +78,15 @@ pub fn par_cannot_be_beaten(setup: Setup, seed: Int, commands: [Command]) -> Boo
     // No new wire ever goes unpaid for.
     invariant game.setup.job == job and is_paid_for(game, job.par)
 
-    pay_on(edit game, command, job)
+    play_keeping_wires_paid_for(edit game, command, job)
   }
 
   game.departed < queue_size or game.score() >= job.par
 }
 
-// One turn of the above.
-fn pay_on(edit game: Game, command: Command, job: Job) {
+// Plays one turn, after which the score still covers every new wire. If the turn finishes the job,
+// those wires restore all the honest cards, so there are at least par of them.
+fn play_keeping_wires_paid_for(edit game: Game, command: Command, job: Job) {
   proved require game.setup.job == job and is_paid_for(game, job.par)
 
   claim game.setup.job == job and is_paid_for(game, job.par)
@@ -211,7 +106,7 @@ fn pay_on(edit game: Game, command: Command, job: Job) {
       }
 
       lists_no_lug_twice()
-      at_most_one_more(
+      count_grows_only_by_extra(
         all_lugs,
         paid,
         lug => has_new_wire(old game, lug),
@@ -222,7 +117,7 @@ fn pay_on(edit game: Game, command: Command, job: Job) {
         prove game.events.has(:all_restored)
         prove restores_shop(game.wiring, game.setup.queue, queue_size)
         prove solders_between(game.setup.found, game.wiring) >= job.par
-        at_most_one_more(
+        count_grows_only_by_extra(
           all_lugs,
           none,
           lug => has_new_wire(game, lug),
@@ -246,7 +141,10 @@ spec fn has_new_wire(game: Game, lug: Lug) -> Bool {
     or any change in game.earlier_wires { change.0 == lug and needs_solder(found, change.1) }
 }
 
-proof fn at_most_one_more(
+// If every lug that passes `after` passed `before`, except perhaps `extra`, then at most one more
+// passes now, and none more if there's no `extra`. This takes a fact about each lug to one about
+// their count, which is what the score is compared with.
+proof fn count_grows_only_by_extra(
   lugs: [Lug],
   extra: Lug?,
   before: fn(Lug) -> Bool,
@@ -260,6 +158,6 @@ proof fn at_most_one_more(
   claim lugs.count(after) <= lugs.count(before) + Int(extra is some(lug) and lugs.has(lug))
 
   if lugs.size > 0 {
-    at_most_one_more(lugs[..lugs.size - 1], extra, before, after)
+    count_grows_only_by_extra(lugs[..lugs.size - 1], extra, before, after)
   }
 }
