@@ -74,7 +74,8 @@ spec fn is_reading_of(event: Event, place: Place) -> Bool {
   event is :read(owner, _) and owner == place
 }
 
-// The events of a turn that moves no wire. That each of them is true is left to `is_truthful`.
+// The events of a turn that moves no wire and sends no forger away. That each of them is true is
+// left to `is_truthful`.
 spec fn answers(game: Game, command: Command) -> Bool {
   Game { events, setup, departed, .. } = game
   match command {
@@ -158,8 +159,9 @@ spec fn reports_cards(
   }
 }
 
-// Customers leave and arrive in their order. Each who leaves gets a bow, each who arrives has their
-// card tried, and the finale comes as the last one leaves.
+// The customers from place `had_departed` up to `departed` leave happy, with a bow for each. A
+// forger who is sent away gets none, and is already counted in `had_departed`. Each who arrives has
+// their card tried, and the finale comes as the last one leaves.
 spec fn reports_customers(events: [Event], had_departed: Int, departed: Int) -> Bool {
   events.has(:all_restored) == (had_departed < departed and departed == queue_size)
     and events.count(event => is_saying_from(event, :lever(:bow))) == departed - had_departed
