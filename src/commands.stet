@@ -1,5 +1,6 @@
 // Reads what the tinkerer types.
 import unicode
+import ./ask_words
 import ./drums { Drum, Face, Lever }
 import ./routes { Source }
 import ./wiring { Lug, Wire }
@@ -31,10 +32,12 @@ pub table Mistake | advice: Str {
 }
 
 pub fn parse(line: Str) -> Command {
-  lowered = line.lower_ascii()
+  (first, rest) = unicode.split_prefix_where(unicode.trim(line), c => not c.is_space())
+  verb = first.lower_ascii()
+  if verb == "ask" { return ask(rest) }
+  lowered = rest.lower_ascii()
   words = unicode.words(lowered)
-  verb = words.first() else fail Mistake.unknown_command
-  match (verb, words[1..]) {
+  match (verb[..], words[..]) {
     ("listen" | "l", []) => :listen(:lever(:crank))
     ("listen" | "l", [name]) => :listen(source_named(name) else fail Mistake.bad_listen)
     ("listen" | "l", _) => fail Mistake.bad_listen
@@ -49,7 +52,6 @@ pub fn parse(line: Str) -> Command {
     ("cut", _) => fail Mistake.bad_cut
     ("undo" | "u", []) => :undo
     ("cards" | "card" | "c", []) => :cards
-    ("ask", typed) => ask(typed)
     ("refuse", []) => :refuse
     ("score", []) => :score
     ("help" | "?", _) => :help
@@ -66,33 +68,8 @@ fn solder(from: Str, to: Str) -> Command {
   :solder(lug, :drum(drum))
 }
 
-// Unicode calls the eight marks that are listed here symbols, and not punctuation.
-fn parts_words(c: Char) -> Bool {
-  c.is_space()
-    or c is '$' | '+' | '<' | '=' | '>' | '^' | '|' | '~'
-    or (unicode.category(c).label.starts_with("P") and c != '\'')
-}
-
-// U+02BC is the modifier letter that looks like a curly one, and U+FF07 is the full-width one.
-fn is_apostrophe(c: Char) -> Bool { c is '\'' | '‘' | '’' | '\u{2bc}' | '´' | '\u{ff07}' | '`' }
-
-// The drums have only capitals and straight apostrophes, and nothing that can't be seen.
-fn in_drum_lettering(typed: Str) -> Text {
-  var lettered = ""
-  for c in typed.chars {
-    if unicode.is_default_ignorable(c) { continue }
-    lettered.push_char(if is_apostrophe(c) { '\'' } else { unicode.upper_char(c) })
-  }
-
-  lettered
-}
-
-// An apostrophe at either end of a word is a quotation mark.
-fn ask(typed: [Str]) -> Command {
-  lettered = in_drum_lettering(typed.join(" "))
-  words = unicode.split_where(lettered, parts_words)
-    .map(word => copy word.trim_chars("'"))
-    .filter(word => word != "")
+fn ask(typed: Str) -> Command {
+  words = ask_words.split(typed)
   if words.is_empty() { fail Mistake.bad_ask }
   :ask(words)
 }
