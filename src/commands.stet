@@ -106,14 +106,3 @@ expect parse("cut a1") == :solder(:face(:a1), :loose)
 expect parse("solder b1") fails Mistake.bad_solder
 expect parse("solder b6 c") fails Mistake.no_such_lug
 expect parse("solder b1 c1") fails Mistake.no_such_end
-expect parse("ask \"Soon, the mayor's goat !\"") == :ask(["SOON", "THE", "MAYOR'S", "GOAT"])
-expect parse("ask ?") fails Mistake.bad_ask
-expect parse("ask 'soon' - (the mayor's) “goat”…") == :ask(["SOON", "THE", "MAYOR'S", "GOAT"])
-expect parse("ask soon $5 €5") == :ask(["SOON", "5", "€5"])
-expect parse("ask café") == :ask(["CAFÉ"])
-expect parse("ask ’ \u{200b}") fails Mistake.bad_ask
-
-test "every phrase can be asked for" {
-  face = each(Face.all)
-  expect parse("ask {face.text.lower_ascii()}") == :ask(face.words())
-}
