@@ -1,11 +1,9 @@
-import ./model
-
-fn text_of(route: [Face]) -> Text { route.map(face => face.text).join(" ") }
+import ./model { route_text }
 
 test "the maker's wiring says each fortune" (seed: Int) {
   var rng = random.new(seed)
   route = fortune(edit rng)
-  expect model.verdict(model.wires_of(as_made()), text_of(route)).is_restored
+  expect model.verdict(model.wires_of(as_made()), route_text(route)).is_restored
   expect reads_well(route)
 }
 
@@ -14,8 +12,8 @@ test "a forgery can be restored alone, but not with the pinned cards" (seed: Int
   pinned = List.filled_by(each(1, 5), _ => fortune(edit rng))
   forged = forgery(pinned, edit rng) else return
   made = model.wires_of(as_made())
-  expect model.fewest_solders(made, [text_of(forged)]) is not none
-  expect model.fewest_solders(made, (pinned + [forged]).map(route => text_of(route))) is none
+  expect model.fewest_solders(made, [route_text(forged)]) is not none
+  expect model.fewest_solders(made, (pinned + [forged]).map(route => route_text(route))) is none
   expect reads_well(forged)
 }
 
@@ -24,7 +22,7 @@ const grammar = "AB AC BC BJ CD CI DD DE DI EF E. IF JF JH FB F. H."
 
 fn reads_well(route: [Face]) -> Bool {
   drums = route.map(face => model.letter(face.drum)).join("") + "."
-  text = " {text_of(route)}."
+  text = " {route_text(route)}."
   drums.starts_with("A")
     and List.filled_by(route.size, at => grammar.contains(drums[at..at + 2])).all(fits => fits)
     and not [" A ANCHOR", " A EYE", " A INKWELL", " AND.", "THANK", "BLESS", "MENDED"].any(

@@ -2,6 +2,7 @@ import ./cast
 import ./commands { parse }
 import ./drums { Lever }
 import ./jobs
+import ./model { route_text }
 import ./plans { plans_for }
 import ./setup { JobNumber, cards_in_shop }
 import ./story
@@ -132,7 +133,7 @@ fn Game.sayings(self, lever: Lever) -> List<Text> {
   @events.filter_map(event => {
     :said(saying) = event else return none
     if saying.source != :lever(lever) { return none }
-    saying.route.map(face => face.text).join(" ")
+    route_text(saying.route)
   })
 }
 

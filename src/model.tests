@@ -38,6 +38,8 @@ pub fn wire_text(wire: Wire) -> Text {
   }
 }
 
+pub fn route_text(route: [Face]) -> Text { route.map(face => face.text).join(" ") }
+
 pub fn wires_of(wiring: Wiring) -> Wires {
   lugs = Lever.all.map(lever => Lug.lever(lever)) + Face.all.map(face => Lug.face(face))
   Map.of(lugs, lug => (lug_text(lug), wire_text(wiring.wire(lug))))

@@ -57,7 +57,7 @@ pub fn Player.expect_answer(edit self, line: Str, printed: Str) {
     ["drums"] => {
       listed = Drum.all.map(drum => {
         entries = labels_on(letter(drum)).map(label => @entry(label))
-        "{place(letter(drum))} {entries.join(" ")}"
+        "{end_name(letter(drum))} {entries.join(" ")}"
       })
 
       expect out.prose() == listed.join(" ")
@@ -66,7 +66,7 @@ pub fn Player.expect_answer(edit self, line: Str, printed: Str) {
       probes = if @wires.has(name) {
         [@probe(name)]
       } else {
-        [place(name)] + labels_on(name).map(label => @probe(label))
+        [end_name(name)] + labels_on(name).map(label => @probe(label))
       }
 
       expect out.lines().map(row => single_spaced(row)) == probes
@@ -109,7 +109,8 @@ fn Player.is_restored(self, customer: Customer) -> Bool {
   verdict(@wires, customer.card()).is_restored
 }
 
-fn place(wire: Str) -> Text {
+// What the program calls the end of a wire, such as "D, the Duck".
+fn end_name(wire: Str) -> Text {
   drum = Drum.all.first_where(drum => letter(drum) == wire) else {
     return if wire == "bell" { "the bell" } else { "loose" }
   }
@@ -118,7 +119,7 @@ fn place(wire: Str) -> Text {
 }
 
 fn course(wire: Str) -> Text {
-  if wire == "loose" { "hangs loose" } else { "runs to {place(wire)}" }
+  if wire == "loose" { "hangs loose" } else { "runs to {end_name(wire)}" }
 }
 
 fn lug_name(lug: Str) -> Text {
@@ -131,7 +132,7 @@ fn Player.entry(self, label: Str) -> Text {
 }
 
 fn Player.probe(self, lug: Str) -> Text {
-  "{if model.phrases.has(lug) { @entry(lug) } else { lug_name(lug) }} -> {place(@wires[lug])}"
+  "{if model.phrases.has(lug) { @entry(lug) } else { lug_name(lug) }} -> {end_name(@wires[lug])}"
 }
 
 // Expects the speech to follow the wires to the sound that it ends in, and returns its last wire.
@@ -158,7 +159,7 @@ fn Player.expect_saying(edit self, edit out: Printout, source: Str) {
     "crank" => "You turn the crank."
     "gauge" => "Her gauge quivers."
     "bow" => "She creaks into a bow."
-    else => "You hold the test lead to {place(source)}."
+    else => "You hold the test lead to {end_name(source)}."
   }
 
   // Only a try at a card can get stuck.
@@ -204,7 +205,7 @@ fn Player.expect_complaint(self, speech: Speech) {
   (kind, name) = match (suspects + made.keys()).first_where(lug => @wires[lug] != made[lug]) {
     some(lug) => {
       seat = if model.phrases.has(lug) { lug.first_bytes(1) } else { made[lug][..] }
-      (complaint(@wires[lug], seat), place(seat).words().list()[2].upper_ascii())
+      (complaint(@wires[lug], seat), end_name(seat).words().list()[2].upper_ascii())
     }
     none => ("I FEEL LIKE", "FIDDLE")
   }
@@ -286,7 +287,7 @@ fn Player.expect_change(edit self, edit out: Printout, wires: Wires) {
   before = replace(edit @wires, wires)
   [lug] = wires.keys().filter(lug => wires[lug] != before[lug]) else panic("one wire moves")
   expect out.prose()
-    == "A curl of smoke. The wire from {lug_name(lug)} now {course(wires[lug])}. (Before: {place(before[lug])}.)"
+    == "A curl of smoke. The wire from {lug_name(lug)} now {course(wires[lug])}. (Before: {end_name(before[lug])}.)"
 
   for customer in @shop() { @expect_news(edit out, customer, before) }
   @expect_happy_customers(edit out)

@@ -1,6 +1,6 @@
 import random
 import ./drums { words_of }
-import ./model
+import ./model { route_text }
 import ./voice
 import ./wiring { Lug, as_found, as_made }
 
@@ -47,7 +47,7 @@ test "whatever the crank can say is found again" (changes: List<(Lug, Wire)>, se
   var wiring = as_made(), rng = random.new(seed)
   for (lug, wire) in changes { wiring.connect(lug, wire) }
   saying = voice.speak(wiring, :lever(:crank), [], Set<Face>(), edit rng)
-  card = words_of(saying.route.map(face => face.text).join(" "))
+  card = words_of(route_text(saying.route))
   reading = read_card(wiring, card)
   expect reading.reached == card.size
   if saying.end == :bell { expect reading.is_restored }

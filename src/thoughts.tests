@@ -1,4 +1,5 @@
 import ./drums { Lever }
+import ./model { route_text }
 import ./story
 import ./voice
 import ./wiring { as_found, as_made }
@@ -8,7 +9,7 @@ fn meaning(lever: Lever, thought: List<Face>) -> Text {
   var rng = random.new(0)
   saying = voice.speak(as_made(), :lever(lever), thought, Set<Face>(), edit rng)
   expect saying.route == thought and saying.end == :bell
-  saying.route.map(face => face.text).join(" ")
+  route_text(saying.route)
 }
 
 test "a complaint names the kind of fault and its drum" (seed: Int) {

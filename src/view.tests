@@ -1,4 +1,5 @@
 import ./drums { Face, words_of }
+import ./model { route_text }
 import ./reading { read_card }
 import ./wiring { as_made }
 
@@ -34,7 +35,7 @@ test "she asks for the bell just when a wire to it is all that's missing" (
   end: Wire,
 ) {
   route = List.filled(each(0..=spring), Face.d1) + [Face.d2, last]
-  words = words_of(route.map(face => face.text).join(" "))
+  words = words_of(route_text(route))
   var wiring = as_made()
   wiring.connect(:lever(:crank), :drum(:duck))
   wiring.connect(:face(:d2), :drum(last.drum))
