@@ -25,11 +25,11 @@
 - A phrase is shown as dots until it has been heard, which counts from the end of the saying.
 - She complains of the first wire that differs from her maker's along an unrestored card's original route, or else anywhere. So she may call a wire crossed even though your cards are content with it, and she passes over a forgery, which has no such route. She feels a lever's fault in the drum that the lever should start.
 - Her thanks grow fonder with each customer who has left, forgers included. She also thanks you when you leave.
-- `again` repeats the latest `listen`, however it was typed, even if it had no phrases or complained of a fault that has since been mended. Tries at cards, `ask`, and what she says unasked don't count. A listen that the wires no longer give is kept, and she says it again once they do. The command has no short form, and takes no more words.
+- `again` repeats the latest `listen`, however it was typed, even if it had no phrases or complained of a fault that has since been mended. Tries at cards, `ask`, and what she says unasked don't count. If the wires no longer give it, you get `You wind her back, but her wires have changed and she can't say it now.` The listen is kept, so she says it again once they do. The command has no short form, and takes no more words.
 
 ### Cards and customers
 - A card gets only as far as the last whole phrase that fits it.
-- When a pinned card is spoiled, you're warned that nobody will leave happy, even after all have left.
+- When a pinned card is spoiled, you're warned that nobody will leave happy, even after all have left. For the card at the counter, the warning is `That has spoiled the card of Mr Gudgeon, which is still on the counter.`, with that customer's name.
 - Undo takes back wires, but not a customer's leaving, a refusal or what you've heard.
 - The story's finale says to mend whatever still hurts, even if nothing does.
 
