@@ -5,6 +5,22 @@ import ../main { with_tool }
 import ./driver { HeadStart, Step, checked_sitting }
 import ./program { sitting }
 
+const readme: Str = embed "../../README.md"
+
+test "the README's example of a first card runs as shown" with scenarios {
+  example = readme.split_text("\n### ").first_where(part => part.starts_with("Your first card"))
+    else panic("the README has no example")
+  shown = example.split_text("\n\n").filter_map(part => part.strip_prefix("    "))
+  expect ["--seed 1`", "`probe B1`", "`solder B1 C`"].all(typed => example.contains(typed))
+  expect not shown.is_empty()
+  with_tool(() => {
+    printed = sitting("probe B1\nsolder B1 C", seed: 1)
+    for part in shown {
+      expect printed.contains("\n\n{part.replace("\n    ", "\n")}\n\n")
+    }
+  })
+}
+
 test "a probe shows the wires, and only the words that have been heard" with scenarios {
   with_tool(() => {
     expect sitting("probe b4\n").contains("  B4   ... ....                  -> loose\n")
